@@ -2,3 +2,8 @@
 // so that no field wastes a fraction of a bit.
 
 pub module
+
+import ./number
+
+// A packed value, or a count of values. It's a whole number of any size.
+pub type Number = number.Number
