@@ -3,6 +3,9 @@
 
 pub module
 
+part shapes, proofs/counting
+
+import big
 import ./number
 
 // A packed value, or a count of values. It's a whole number of any size.

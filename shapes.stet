@@ -1,0 +1,186 @@
+// Describes values, and counts them.
+part of radix
+
+// Describes a set of values. `count` is how many there are, and they're numbered from 0.
+pub type Shape { kind: Kind, pub readonly count: Number }
+  claim @count.value() == count_of(@kind) and @count.value() > 0
+
+type Kind =
+  | range(Int, Int)
+  | flag
+  | optional(Shape)
+  | record(List<Field>)
+  | choice(Choice)
+  | list(Shape, Size, Size)
+
+// One part of a record.
+pub data Field { name: Text, shape: Shape }
+
+// One alternative of a choice. A case with no payload is a label.
+pub data Case { name: Text, payload: Shape? }
+
+// Each case has a run of numbers, which begins at its entry in `starts`.
+type Choice { cases: List<Case>, starts: List<Number>, positions: Map<Text, Size> }
+  claim @starts.size == @cases.size
+  claim every at, start in @starts { start.value() == cases_count(@cases[..at]) }
+  claim every at, case in @cases { @positions.get(case.name) == at }
+  claim every name, at in @positions { at < @cases.size and @cases[at].name == name }
+
+// Why a description was refused. A shape needs at least one value, and a name has to pick out just
+// one field or case.
+pub type BadShape = reversed_bounds(Int, Int) | no_cases | repeated_name(Text)
+
+pub BadShape is Shown {
+  fn text(self) -> Text {
+    match self {
+      :reversed_bounds(low, high) => "the lower bound {low} is above the upper bound {high}"
+      :no_cases => "a choice needs at least one case"
+      :repeated_name(name) => "the name \"{name}\" is used twice"
+    }
+  }
+}
+
+// The integers from `low` to `high`, including both.
+pub fn range(low: Int, high: Int) -> Shape fails BadShape {
+  claim fails == (low > high)
+  claim if succeeds { result.count.value() == high - low + 1 }
+
+  if low > high { fail :reversed_bounds(low, high) }
+  Shape { kind: :range(low, high), count: Number(u64(i128(high) - low)).plus(Number(1)) }
+}
+
+// False or true.
+pub fn flag() -> Shape {
+  claim result.count.value() == 2
+
+  Shape { kind: :flag, count: Number(2) }
+}
+
+// Either nothing, or a value of `inner`.
+pub fn optional(take inner: Shape) -> Shape {
+  claim result.count.value() == (old inner).count.value() + 1
+
+  count = inner.count.plus(Number(1))
+  Shape { kind: :optional(inner), count }
+}
+
+pub fn field(name: Str, take shape: Shape) -> Field { Field { name, shape } }
+
+// A value for each field.
+pub fn record(take fields: List<Field>) -> Shape fails BadShape {
+  claim if succeeds { result.count.value() == fields_count(old fields) }
+
+  var names = Set<Text>()
+  for field in fields {
+    if not names.add(field.name) { fail :repeated_name(field.name) }
+  }
+
+  count = count_fields(fields)
+  Shape { kind: :record(fields), count }
+}
+
+// A case that carries a value.
+pub fn case(name: Str, take payload: Shape) -> Case { Case { name, payload } }
+
+// A case that's just a name.
+pub fn label(name: Str) -> Case { Case { name, payload: none } }
+
+// One of several cases.
+pub fn choice(take cases: List<Case>) -> Shape fails BadShape {
+  claim if succeeds { result.count.value() == cases_count(old cases) }
+
+  if cases.is_empty() { fail :no_cases }
+  var starts = List<Number>(), positions = Map<Text, Size>(), count = Number(0)
+  for at, case in cases {
+    if positions.has(case.name) { fail :repeated_name(case.name) }
+    positions[case.name] = at
+    starts.push(count)
+    count = count.plus(case.payload?.count else Number(1))
+  }
+
+  Shape { kind: :choice(Choice { cases, starts, positions }), count }
+}
+
+// One of several names.
+pub fn labels(names: [Str]) -> Shape fails BadShape { choice(names.map(name => label(name))) }
+
+// From `min_size` to `max_size` values of `item`, including both. The count is worked out here, and
+// takes about as much memory as the longest list does when it's packed.
+pub fn list(take item: Shape, min_size: Size, max_size: Size) -> Shape fails BadShape {
+  claim fails == (min_size > max_size)
+  claim if succeeds {
+    result.count.value() == lists_count((old item).count.value(), min_size, max_size)
+  }
+
+  if min_size > max_size { fail :reversed_bounds(min_size, max_size) }
+  proof geometric_series(item.count.value(), min_size, max_size)
+  count = count_lists(item.count, min_size, max_size)
+  Shape { kind: :list(item, min_size, max_size), count }
+}
+
+// The packed size, which is the fewest bits that can hold every number below the count.
+pub fn Shape.bits(self) -> Size {
+  claim @count.value() <= big.power(2, result)
+  claim result == 0 or big.power(2, result - 1) < @count.value()
+
+  @count.bits_to_count()
+}
+
+fn count_fields(fields: [Field]) -> Number {
+  claim result.value() == fields_count(fields)
+
+  var count = Number(1)
+  for field in reverse fields { count = field.shape.count.times(count) }
+  count
+}
+
+// Adds up `radix` to the power of each allowed size, as a geometric series.
+fn count_lists(radix: Number, min_size: Size, max_size: Size) -> Number {
+  proved require radix.value() > 0
+  claim result.value() == lists_count(radix.value(), min_size, max_size)
+
+  proof geometric_series(radix.value(), min_size, max_size)
+  if max_size < min_size { return Number(0) }
+  if radix.to_u64() == 1 { return Number(u64(max_size - min_size + 1)) }
+  span = radix.times(radix.pow(max_size)).minus(radix.pow(min_size))
+  span.div_rem(radix.minus(Number(1))).0
+}
+
+// The claims above are written in terms of these definitions, which are never compiled.
+
+spec fn count_of(kind: Kind) -> Int {
+  match kind {
+    :range(low, high) => high - low + 1
+    :flag => 2
+    :optional(inner) => 1 + inner.count.value()
+    :record(fields) => fields_count(fields)
+    :choice(choice) => cases_count(choice.cases)
+    :list(item, min_size, max_size) => lists_count(item.count.value(), min_size, max_size)
+  }
+}
+
+spec fn fields_count(fields: [Field]) -> Int {
+  claim result > 0
+
+  if fields.size == 0 { 1 } else { fields[0].shape.count.value() * fields_count(fields[1..]) }
+}
+
+spec fn case_count(case: Case) -> Int {
+  claim result > 0
+
+  if case.payload is some(payload) { payload.count.value() } else { 1 }
+}
+
+spec fn cases_count(cases: [Case]) -> Int { cases.sum(case => case_count(case)) }
+
+// A list is either empty, if that's allowed, or one of `radix` items followed by a shorter list.
+spec fn lists_count(radix: Int, min_size: Int, max_size: Int) -> Int {
+  claim radix < 0 or result >= 0
+
+  if max_size < 0 { return 0 }
+  empty_lists(min_size) + radix * lists_count(radix, min_size - 1, max_size - 1)
+}
+
+spec fn empty_lists(min_size: Int) -> Int {
+  if min_size <= 0 { 1 } else { 0 }
+}
