@@ -3,9 +3,10 @@
 
 pub module
 
-part shapes, proofs/counting
+part shapes, values, packing, proofs/counting
 
 import big
+import ./digits { Digits }
 import ./number
 
 // A packed value, or a count of values. It's a whole number of any size.

@@ -1,0 +1,199 @@
+// A slow, plain model of the package, written from README.md. It has its own description of a
+// shape, and only `build` calls the package.
+import big { Nat }
+import random { Rng }
+import ./radix { Shape, Value }
+
+// A field or a case is named after its position.
+pub type Plan =
+  | range(Int, Int)
+  | flag
+  | optional(Plan)
+  | record(List<Plan>)
+  | choice(List<Plan?>)
+  | list(Plan, Size, Size)
+
+pub fn name_of(at: Int) -> Text { "n{at}" }
+
+pub fn build(plan: Plan) -> Shape fails radix.BadShape {
+  match plan {
+    :range(low, high) => radix.range(low, high)
+    :flag => radix.flag()
+    :optional(inner) => radix.optional(build(inner))
+    :record(fields) =>
+      radix.record(List.filled_by(fields.size, at => radix.field(name_of(at), build(fields[at]))))
+    :choice(cases) => radix.choice(List.filled_by(cases.size, at => {
+      if cases[at] is some(payload) {
+        radix.case(name_of(at), build(payload))
+      } else {
+        radix.label(name_of(at))
+      }
+    }))
+    :list(item, min_size, max_size) => radix.list(build(item), min_size, max_size)
+  }
+}
+
+// Lists every value, in the order of their numbers, without any arithmetic.
+pub fn all_values(plan: Plan) -> List<Value> {
+  match plan {
+    :range(low, high) => List.filled_by(high - low + 1, at => Value.int(low + at))
+    :flag => [:flag(false), :flag(true)]
+    :optional(inner) => [Value.absent] + all_values(inner).map(held => Value.present(held))
+    :record(fields) => combinations(fields).map(values => Value.record(values))
+    :choice(cases) => {
+      var values = List<Value>()
+      for at, case in cases {
+        if case is some(payload) {
+          for held in all_values(payload) { values.push(:case(name_of(at), held)) }
+        } else {
+          values.push(:label(name_of(at)))
+        }
+      }
+
+      values
+    }
+    :list(item, min_size, max_size) => {
+      var values = List<Value>()
+      for size in min_size..=max_size {
+        for items in combinations(List.filled(size, item)) { values.push(:list(items)) }
+      }
+
+      values
+    }
+  }
+}
+
+// The first part changes fastest.
+fn combinations(parts: [Plan]) -> List<List<Value>> {
+  [first, ..] = parts else return [[]]
+  firsts = all_values(first)
+  combinations(parts[1..]).flat_map(rest => firsts.map(value => [value] + rest))
+}
+
+pub fn count(plan: Plan) -> Nat {
+  match plan {
+    :range(low, high) => distance(low, high).add(Nat.from_u64(1))
+    :flag => Nat.from_u64(2)
+    :optional(inner) => count(inner).add(Nat.from_u64(1))
+    :record(fields) => {
+      var product = Nat.from_u64(1)
+      for field in fields { product = product.mul(count(field)) }
+      product
+    }
+    :choice(cases) => count_cases(cases)
+    :list(item, min_size, max_size) => count_sizes(item, min_size, max_size)
+  }
+}
+
+fn count_cases(cases: [Plan?]) -> Nat {
+  var sum = Nat.zero()
+  for case in cases {
+    sum = sum.add(case.map(payload => count(payload)) else Nat.from_u64(1))
+  }
+
+  sum
+}
+
+fn count_sizes(item: Plan, min_size: Int, max_size: Int) -> Nat {
+  item_count = count(item)
+  var sum = Nat.zero()
+  for size in min_size..=max_size { sum = sum.add(item_count.pow(size)) }
+  sum
+}
+
+fn distance(low: Int, high: Int) -> Nat { Nat.from_u64(u64(i128(high) - low)) }
+
+// Counts the values that come before this one, for plans that are too large to list.
+pub fn position(plan: Plan, value: Value) -> Nat {
+  match (plan, value) {
+    (:range(low, _), :int(n)) => distance(low, n)
+    (:flag, :flag(is_set)) => Nat.from_u64(u64(Int(is_set)))
+    (:optional(_), :absent) => Nat.zero()
+    (:optional(inner), :present(held)) => position(inner, held).add(Nat.from_u64(1))
+    (:record(fields), :record(values)) => weighted_sum(fields, values)
+    (:choice(cases), :label(name)) => count_cases(cases[..position_of(name)])
+    (:choice(cases), :case(name, held)) => {
+      at = position_of(name)
+      count_cases(cases[..at]).add(position(cases[at] else panic("it has a payload"), held))
+    }
+    (:list(item, min_size, _), :list(values)) => {
+      shorter = count_sizes(item, min_size, values.size - 1)
+      shorter.add(weighted_sum(List.filled(values.size, item), values))
+    }
+    else => panic("the value fits the plan")
+  }
+}
+
+pub fn position_of(name: Str) -> Int { name[1..].to_int() else panic("it came from name_of") }
+
+fn weighted_sum(parts: [Plan], values: [Value]) -> Nat {
+  var sum = Nat.zero(), weight = Nat.from_u64(1)
+  for at, part in parts {
+    sum = sum.add(weight.mul(position(part, values[at])))
+    weight = weight.mul(count(part))
+  }
+
+  sum
+}
+
+// A plan with few enough values to list.
+pub fn small_plan(edit rng: Rng) -> Plan {
+  loop {
+    plan = draw_plan(edit rng, 3, 3, [(0, 0), (0, 1), (-1, 1), (1, 5)])
+    if count(plan).to_u64() is some(n) and 4 <= n <= 400 { return plan }
+  }
+}
+
+// A plan that often needs several words, with ranges on both sides of a word's limit.
+pub fn large_plan(edit rng: Rng) -> Plan {
+  (least, most) = (Int.min_value(), Int.max_value())
+  ranges = [(7, 7), (1, 5), (-3, 252), (0, 999_999), (1, 1 << 32), (least, most - 1), (least, most)]
+  draw_plan(edit rng, 3, 7, ranges)
+}
+
+fn draw_plan(edit rng: Rng, depth: Int, width: Int, ranges: [(Int, Int)]) -> Plan {
+  match if depth == 0 { rng.below(3) } else { rng.below(11) } {
+    0 | 1 => {
+      (low, high) = ranges[rng.below(ranges.size)]
+      :range(low, high)
+    }
+    2 => :flag
+    3 | 4 => :optional(draw_plan(edit rng, depth - 1, width, ranges))
+    5 | 6 => :record(
+      List.filled_by(rng.below(width + 1), _ => draw_plan(edit rng, depth - 1, width, ranges))
+    )
+    7 | 8 => :choice(List.filled_by(1 + rng.below(width), _ => {
+      if rng.below(3) == 0 { none } else { some(draw_plan(edit rng, depth - 1, width, ranges)) }
+    }))
+    else => {
+      max_size = rng.below(width + 1)
+      :list(draw_plan(edit rng, depth - 1, width, ranges), rng.below(max_size + 1), max_size)
+    }
+  }
+}
+
+// It leans toward the ends of ranges, where carries and borrows happen.
+pub fn draw_value(edit rng: Rng, plan: Plan) -> Value {
+  match plan {
+    :range(low, high) => {
+      between = Int(low + (i128(high) - low) * rng.below(1 << 30) / (1 << 30))
+      :int([low, high, between][rng.below(3)])
+    }
+    :flag => :flag(rng.below(2) == 1)
+    :optional(inner) => if rng.below(4) == 0 {
+      :absent
+    } else {
+      :present(draw_value(edit rng, inner))
+    }
+    :record(fields) => :record(fields.map(field => draw_value(edit rng, field)))
+    :choice(cases) => {
+      at = rng.below(cases.size)
+      payload = cases[at] else return :label(name_of(at))
+      :case(name_of(at), draw_value(edit rng, payload))
+    }
+    :list(item, min_size, max_size) => {
+      size = min_size + rng.below(max_size - min_size + 1)
+      :list(List.filled_by(size, _ => draw_value(edit rng, item)))
+    }
+  }
+}

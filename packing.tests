@@ -1,0 +1,74 @@
+import random
+import ./model
+
+fn ints(numbers: [Int]) -> List<Value> { numbers.map(n => Value.int(n)) }
+
+test "the first field is the lowest digit" {
+  shape = record([field("a", range(1, 5)), field("b", range(0, 9)), field("c", range(-1, 1))])
+  expect shape.pack(:record(ints([1, 0, -1]))) == Number(0)
+  expect shape.pack(:record(ints([3, 7, 0]))) == Number(2 + 5 * 7 + 50 * 1)
+  expect shape.pack(:record(ints([5, 9, 1]))) == Number(149)
+}
+
+test "shorter lists come first" {
+  shape = list(range(0, 9), 1, 3)
+  expect shape.pack(:list(ints([9]))) == Number(9)
+  expect shape.pack(:list(ints([0, 0]))) == Number(10)
+  expect shape.pack(:list(ints([1, 2, 3]))) == Number(110 + 321)
+}
+
+test "every value of a small shape is numbered in order, with no gaps" (seed: u64) {
+  var rng = random.new(seed)
+  plan = model.small_plan(edit rng)
+  (shape, values) = (model.build(plan), model.all_values(plan))
+  expect shape.count == Number(u64(values.size))
+  for at, value in values { expect shape.pack(value) == Number(u64(at)) }
+}
+
+test "a large shape's numbers agree with the model's" (seed: u64) {
+  var rng = random.new(seed)
+  plan = model.large_plan(edit rng)
+  shape = model.build(plan)
+  expect shape.count.to_nat() == model.count(plan)
+  for _ in 0..5 {
+    value = model.draw_value(edit rng, plan)
+    number = shape.pack(value)
+    expect number.to_nat() == model.position(plan, value)
+  }
+}
+
+test "a value of one shape is packed by another only if that has it too" (seed: u64) {
+  var rng = random.new(seed)
+  plan = model.small_plan(edit rng)
+  (shape, values) = (model.build(plan), model.all_values(plan))
+  for value in model.all_values(model.small_plan(edit rng)) {
+    expect (refusal(shape, value) is none) == values.has(value)
+  }
+}
+
+fn refusal(shape: Shape, value: Value) -> Text? {
+  _ = shape.pack(value) catch e { return "{e}" }
+  none
+}
+
+test "a mismatch says where it is and what's wrong" {
+  item = choice([label("key"), case("coins", range(1, 99))])
+  shape = record([field("bag", list(optional(item), 1, 2))])
+  for (held, message) in [
+    (Value.case("coins", :int(100)), "bag[1].coins: expected 1 to 99, but found 100"),
+    (:case("coins", :int(0)), "bag[1].coins: expected 1 to 99, but found 0"),
+    (:case("coins", :flag(true)), "bag[1].coins: expected an integer"),
+    (:label("coins"), "bag[1].coins: expected a case with a value"),
+    (:case("key", :int(1)), "bag[1].key: expected a label"),
+    (:label("map"), `bag[1]: there's no case named "map"`),
+    (:absent, "bag[1]: expected a choice"),
+  ] {
+    expect refusal(shape, :record([:list([:absent, :present(held)])])) == message
+  }
+
+  expect refusal(shape, :record([:list([])])) == "bag: expected a size of 1 to 2, but found 0"
+  expect refusal(shape, :record([:list([:absent, :absent, :absent])]))
+    == "bag: expected a size of 1 to 2, but found 3"
+  expect refusal(shape, :record([])) == "expected a size of 1, but found 0"
+  expect refusal(shape, :list([])) == "expected a record"
+}

@@ -1,0 +1,80 @@
+// Values, and what it means for one to fit a shape.
+part of radix
+
+// A record lists its fields' values in the order that its shape gives them.
+pub type Value =
+  | int(Int)
+  | flag(Bool)
+  | absent
+  | present(Value)
+  | record(List<Value>)
+  | label(Text)
+  | case(Text, Value)
+  | list(List<Value>)
+
+// A value doesn't fit its shape. `path` says where, as in "bag[2].kind", and is empty if it's the
+// value as a whole.
+pub data Mismatch { path: Text = "", problem: Problem }
+
+pub type Problem =
+  | wrong_kind(expected: Text)
+  | out_of_range(found: Int, low: Int, high: Int)
+  | unknown_case(Text)
+  | wrong_size(found: Size, min_size: Size, max_size: Size)
+
+pub Mismatch is Shown {
+  fn text(self) -> Text {
+    reason = match @problem {
+      :wrong_kind(expected) => "expected {expected}"
+      :out_of_range(found, low, high) => "expected {bounds_text(low, high)}, but found {found}"
+      :unknown_case(name) => "there's no case named \"{name}\""
+      :wrong_size(found, min_size, max_size) => {
+        "expected a size of {bounds_text(min_size, max_size)}, but found {found}"
+      }
+    }
+
+    if @path.is_empty() { reason } else { "{@path}: {reason}" }
+  }
+}
+
+fn Mismatch.inside(self, outer: Str) -> Mismatch {
+  Mismatch { path: join_paths(outer, @path), problem: @problem }
+}
+
+fn join_paths(outer: Str, inner: Str) -> Text {
+  needs_dot = not outer.is_empty() and not inner.is_empty() and not inner.starts_with("[")
+  if needs_dot { "{outer}.{inner}" } else { "{outer}{inner}" }
+}
+
+fn bounds_text(low: Int, high: Int) -> Text {
+  if low == high { "{low}" } else { "{low} to {high}" }
+}
+
+table Kind.noun(self) -> Str {
+  :range(_, _)   => "an integer"
+  :flag          => "a flag"
+  :optional(_)   => "an optional part"
+  :record(_)     => "a record"
+  :choice(_)     => "a choice"
+  :list(_, _, _) => "a list"
+}
+
+// Whether a value is one of those that the shape describes. It doesn't depend on any count.
+pub spec fn Shape.fits(self, value: Value) -> Bool {
+  match (@kind, value) {
+    (:range(low, high), :int(n)) => low <= n <= high
+    (:flag, :flag(_)) => true
+    (:optional(_), :absent) => true
+    (:optional(inner), :present(held)) => inner.fits(held)
+    (:record(fields), :record(values)) => values.size == fields.size
+      and every at in 0..values.size { fields[at].shape.fits(values[at]) }
+    (:choice(choice), :label(name)) =>
+      choice.positions.get(name) is some(at) and choice.cases[at].payload is none
+    (:choice(choice), :case(name, held)) => choice.positions.get(name) is some(at)
+      and choice.cases[at].payload is some(payload)
+      and payload.fits(held)
+    (:list(item, min_size, max_size), :list(values)) => min_size <= values.size <= max_size
+      and every at in 0..values.size { item.fits(values[at]) }
+    else => false
+  }
+}
