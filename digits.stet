@@ -24,16 +24,14 @@ internal inline fn Digits.new(number: Number) -> Digits {
 internal inline fn Digits.number(self) -> Number {
   claim result.value() == @value()
 
-  if @is_in_word() { Number(@low) } else { @high.times(Number(@scale)).plus(Number(@low)) }
+  if @high.is_zero() { Number(@low) } else { @high.times(Number(@scale)).plus(Number(@low)) }
 }
 
 internal inline fn Digits.is_zero(self) -> Bool {
   claim result == (@value() == 0)
 
-  @low == 0 and @is_in_word()
+  @low == 0 and @high.is_zero()
 }
-
-inline fn Digits.is_in_word(self) -> Bool { @high.to_u64() == 0 }
 
 // Adds a new lowest digit. It needn't be below the radix, since a list's digits run from 1.
 internal inline fn Digits.push(edit self, radix: Number, digit: Number) {
@@ -61,7 +59,7 @@ internal inline fn Digits.pop(edit self, radix: Number, batch: fn(Radix) -> Radi
   claim @value() == (old self).value() / radix.value()
 
   if radix.to_u64() is some(word_radix) {
-    if @is_in_word() { return @pop_from_word(word_radix) }
+    if @high.is_zero() { return @pop_from_word(word_radix) }
     if @scale % word_radix != 0 { @refill(batch(word_radix)) }
     if @scale % word_radix == 0 {
       @scale /= word_radix

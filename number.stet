@@ -54,6 +54,12 @@ pub fn Number.to_nat(self) -> Nat {
   }
 }
 
+pub fn Number.is_zero(self) -> Bool {
+  claim result == (@value() == 0)
+
+  @form is :word(0)
+}
+
 pub fn Number.is_below(self, other: Number) -> Bool {
   claim result == (@value() < other.value())
 

@@ -3,10 +3,10 @@
 
 pub module
 
-part shapes, values, packing, proofs/counting
+part shapes, values, packing, unpacking, proofs/counting, proofs/numbering
 
 import big
-import ./digits { Digits }
+import ./digits { Digits, Radix }
 import ./number
 
 // A packed value, or a count of values. It's a whole number of any size.
