@@ -38,9 +38,7 @@ pub fn Shape.pack(self, value: Value) -> Number fails Mismatch {
 }
 
 fn pack_fields(fields: [Field], values: [Value]) -> Number fails Mismatch {
-  claim succeeds
-    == (values.size == fields.size
-      and every at in 0..values.size { fields[at].shape.fits(values[at]) })
+  claim succeeds == fields_fit(fields, values)
   claim if succeeds { result.value() == fields_number(fields, values) }
 
   check_size(values.size, fields.size, fields.size)
@@ -57,7 +55,7 @@ fn pack_fields(fields: [Field], values: [Value]) -> Number fails Mismatch {
 }
 
 fn pack_items(item: Shape, min_size: Size, values: [Value]) -> Number fails Mismatch {
-  claim succeeds == every at in 0..values.size { item.fits(values[at]) }
+  claim succeeds == items_fit(item, values)
   claim if succeeds { result.value() == items_number(item, min_size, values) }
 
   var digits = Digits(Number(0))

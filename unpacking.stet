@@ -47,8 +47,7 @@ fn Shape.value_at(self, number: Number) -> Value {
 
 fn unpack_fields(fields: [Field], number: Number) -> List<Value> {
   proved require number.value() < fields_count(fields)
-  claim result.size == fields.size
-  claim every at in 0..result.size { fields[at].shape.fits(result[at]) }
+  claim fields_fit(fields, result)
   claim fields_number(fields, result) == number.value()
 
   var values = List<Value>(), digits = Digits(number)
@@ -70,8 +69,7 @@ fn unpack_fields(fields: [Field], number: Number) -> List<Value> {
 
 fn unpack_items(item: Shape, min_size: Size, max_size: Size, number: Number) -> List<Value> {
   proved require number.value() < lists_count(item.count.value(), min_size, max_size)
-  claim min_size <= result.size <= max_size
-  claim every at in 0..result.size { item.fits(result[at]) }
+  claim min_size <= result.size <= max_size and items_fit(item, result)
   claim items_number(item, min_size, result) == number.value()
 
   var values = List<Value>(), digits = Digits(number)

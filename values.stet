@@ -66,15 +66,22 @@ pub spec fn Shape.fits(self, value: Value) -> Bool {
     (:flag, :flag(_)) => true
     (:optional(_), :absent) => true
     (:optional(inner), :present(held)) => inner.fits(held)
-    (:record(fields), :record(values)) => values.size == fields.size
-      and every at in 0..values.size { fields[at].shape.fits(values[at]) }
+    (:record(fields), :record(values)) => fields_fit(fields, values)
     (:choice(choice), :label(name)) =>
       choice.positions.get(name) is some(at) and choice.cases[at].payload is none
     (:choice(choice), :case(name, held)) => choice.positions.get(name) is some(at)
       and choice.cases[at].payload is some(payload)
       and payload.fits(held)
-    (:list(item, min_size, max_size), :list(values)) => min_size <= values.size <= max_size
-      and every at in 0..values.size { item.fits(values[at]) }
+    (:list(item, min_size, max_size), :list(values)) =>
+      min_size <= values.size <= max_size and items_fit(item, values)
     else => false
   }
+}
+
+spec fn fields_fit(fields: [Field], values: [Value]) -> Bool {
+  values.size == fields.size and every at in 0..values.size { fields[at].shape.fits(values[at]) }
+}
+
+spec fn items_fit(item: Shape, values: [Value]) -> Bool {
+  every value in values { item.fits(value) }
 }

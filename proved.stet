@@ -1,0 +1,23 @@
+// Laws about several calls, each stated as a function that makes them. This file has no
+// "pub module" line, so the package's users can't import it.
+import ./radix { Number, Shape, Value }
+
+// Every valid value gets a number below the count, and unpacking that gives the value back.
+pub fn unpacking_undoes_packing(shape: Shape, value: Value) -> Bool {
+  claim if shape.fits(value) { succeeds and result }
+
+  number = shape.pack(value)
+  proof radix.number_is_in_range(shape, value)
+  unpacked = shape.unpack(number)
+  proof radix.number_is_unique(shape, unpacked, value)
+  number.is_below(shape.count) and unpacked == value
+}
+
+// Every number below the count unpacks to a valid value, and packing that gives the number back.
+pub fn packing_undoes_unpacking(shape: Shape, number: Number) -> Bool {
+  claim if number.value() < shape.count.value() { succeeds and result }
+
+  packed = shape.pack(shape.unpack(number))
+  proof packed.equals_by_value(number)
+  packed == number
+}
