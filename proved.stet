@@ -21,3 +21,14 @@ pub fn packing_undoes_unpacking(shape: Shape, number: Number) -> Bool {
   proof packed.equals_by_value(number)
   packed == number
 }
+
+// Every number below the count can be written as words or bytes, and is read back unchanged.
+pub fn stored_numbers_read_back(shape: Shape, number: Number) -> Bool {
+  claim if number.value() < shape.count.value() { succeeds and result }
+
+  from_words = shape.from_words(shape.to_words(number))
+  from_bytes = shape.from_bytes(shape.to_bytes(number))
+  proof from_words.equals_by_value(number)
+  proof from_bytes.equals_by_value(number)
+  from_words == number and from_bytes == number
+}

@@ -3,9 +3,9 @@
 
 pub module
 
-part shapes, values, packing, unpacking, proofs/counting, proofs/numbering
+part shapes, values, packing, unpacking, storage, proofs/counting, proofs/numbering
 
-import big
+import big { Nat }
 import ./digits { Digits, Radix }
 import ./number
 

@@ -16,3 +16,12 @@ proof fn geometric_series(radix: Int, min_size: Int, max_size: Int) {
 
   if max_size >= 0 { geometric_series(radix, min_size - 1, max_size - 1) }
 }
+
+proof fn bits_fit_in_bytes(n: Int, bits: Int, bytes: Int) {
+  require 0 <= n < big.power(2, bits), 0 <= bits <= 8 * bytes
+
+  claim n < pow256(bytes)
+
+  big.bit_size_at_most(n, bits)
+  big.fits_in_bytes(n, bytes)
+}

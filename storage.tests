@@ -1,0 +1,42 @@
+import random
+import ./model
+
+test "words and bytes are written lowest first" {
+  shape =
+    record([field("low", range(Int.min_value(), Int.max_value())), field("high", range(0, 999))])
+  number = shape.pack(:record([:int(Int.min_value() + 5), :int(0x0102)]))
+  expect shape.bits() == 74
+  expect shape.to_words(number) == [5, 0x0102]
+  expect shape.to_bytes(number) == [5, 0, 0, 0, 0, 0, 0, 0, 2, 1]
+  expect shape.from_words([5, 0x0102]) == number
+  expect shape.from_bytes([5, 0, 0, 0, 0, 0, 0, 0, 2, 1]) == number
+}
+
+test "a word or a byte is added only when a bit needs it" {
+  for (bits, words, bytes) in [(0, 0, 0), (1, 1, 1), (8, 1, 1), (9, 1, 2), (64, 1, 8), (65, 2, 9)] {
+    shape = list(flag(), bits, bits)
+    expect shape.word_count() == words and shape.to_words(Number(0)).size == words
+    expect shape.byte_count() == bytes and shape.to_bytes(Number(0)).size == bytes
+  }
+}
+
+test "a stored number reads back" (seed: u64) {
+  var rng = random.new(seed)
+  plan = model.large_plan(edit rng)
+  shape = model.build(plan)
+  number = shape.pack(model.draw_value(edit rng, plan))
+  expect shape.from_words(shape.to_words(number)) == number
+  expect shape.from_bytes(shape.to_bytes(number)) == number
+}
+
+test "a stored number that no value has, or of the wrong length, is refused" {
+  shape = range(1, 125)
+  expect shape.from_bytes([124]) == Number(124)
+  expect shape.from_bytes([125]) fails TooLarge {}
+  expect shape.from_words([125]) fails TooLarge {}
+  expect shape.to_bytes(Number(125)) fails TooLarge {}
+  expect shape.to_words(Number(125)) fails TooLarge {}
+  expect shape.from_bytes([1, 0]) fails WrongLength { found: 2, expected: 1 }
+  expect shape.from_words([]) fails WrongLength { found: 0, expected: 1 }
+  expect "{WrongLength { found: 2, expected: 1 }}" == "expected a length of 1, but found 2"
+}
