@@ -1,8 +1,8 @@
 // A slow, plain model of the package, written from README.md. It has its own description of a
-// shape, and only `build` calls the package.
+// shape, and calls the package only to build a shape or find a place.
 import big { Nat }
 import random { Rng }
-import ./radix { Shape, Value }
+import ./radix { Place, Shape, Value }
 
 // A field or a case is named after its position.
 pub type Plan =
@@ -195,5 +195,55 @@ pub fn draw_value(edit rng: Rng, plan: Plan) -> Value {
       size = min_size + rng.below(max_size - min_size + 1)
       :list(List.filled_by(size, _ => draw_value(edit rng, item)))
     }
+  }
+}
+
+// One turn on the way from a value to a part of it.
+pub type Turn = field(Int) | inner | case(Int) | item(Int)
+
+// Draws the way to a part, and returns that part's plan too.
+pub fn draw_path(edit rng: Rng, plan: Plan) -> (List<Turn>, Plan) {
+  (turn, inner) = match plan {
+    :optional(inner) => (Turn.inner, inner)
+    :record(fields) if not fields.is_empty() => {
+      at = rng.below(fields.size)
+      (Turn.field(at), fields[at])
+    }
+    :choice(cases) => {
+      at = rng.below(cases.size)
+      payload = cases[at] else return ([], plan)
+      (Turn.case(at), payload)
+    }
+    :list(item, _, max_size) if max_size > 0 => (Turn.item(rng.below(max_size)), item)
+    else => return ([], plan)
+  }
+
+  if rng.below(4) == 0 { return ([turn], inner) }
+  (rest, last) = draw_path(edit rng, inner)
+  ([turn] + rest, last)
+}
+
+pub fn find_place(shape: Shape, path: [Turn]) -> Place {
+  var place = shape.place()
+  for turn in path {
+    place = match turn {
+      :field(at) => place.field(name_of(at))
+      :inner => place.inner()
+      :case(at) => place.case(name_of(at))
+      :item(at) => place.item(at)
+    }
+  }
+
+  place
+}
+
+pub fn part_of(value: Value, path: [Turn]) -> Value? {
+  [turn, ..] = path else return value
+  match (turn, value) {
+    (:field(at), :record(values)) | (:item(at), :list(values)) =>
+      part_of(try values.get(at), path[1..])
+    (:inner, :present(held)) => part_of(held, path[1..])
+    (:case(at), :case(name, held)) if name == name_of(at) => part_of(held, path[1..])
+    else => none
   }
 }

@@ -1,6 +1,6 @@
 // Laws about several calls, each stated as a function that makes them. This file has no
 // "pub module" line, so the package's users can't import it.
-import ./radix { Number, Shape, Value }
+import ./radix { Number, Place, Shape, Value }
 
 // Every valid value gets a number below the count, and unpacking that gives the value back.
 pub fn unpacking_undoes_packing(shape: Shape, value: Value) -> Bool {
@@ -31,4 +31,19 @@ pub fn stored_numbers_read_back(shape: Shape, number: Number) -> Bool {
   proof from_words.equals_by_value(number)
   proof from_bytes.equals_by_value(number)
   from_words == number and from_bytes == number
+}
+
+// Reading one part of a packed value gives that part of the value, or none if it lacks the part.
+pub fn get_reads_the_part(shape: Shape, place: Place, value: Value) -> ProofOnly<Bool> {
+  claim if identical(place.whole_shape(), shape) and shape.fits(value) { succeeds and result }
+
+  found = place.get(shape.pack(value))
+  proof if identical(place.whole_shape(), shape) {
+    radix.digit_is_the_part(place, value)
+    if found is some(a) and place.part_of(value) is some(b) {
+      radix.number_is_unique(place.shape, a, b)
+    }
+  }
+
+  proof_only(found == place.part_of(value))
 }

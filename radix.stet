@@ -3,7 +3,8 @@
 
 pub module
 
-part shapes, values, packing, unpacking, storage, proofs/counting, proofs/numbering
+part shapes, values, packing, unpacking, storage, places
+part proofs/counting, proofs/numbering, proofs/reading
 
 import big { Nat }
 import ./digits { Digits, Radix }

@@ -1,8 +1,9 @@
 // Describes values, and counts them.
 part of radix
 
-// Describes a set of values. `count` is how many there are, and they're numbered from 0.
-pub type Shape { kind: Kind, pub readonly count: Number }
+// Describes a set of values. `count` is how many there are, and they're numbered from 0. A copy
+// shares its parts with the original, so one shape can be used in many others.
+pub type Shape { kind: Frozen<Kind>, pub readonly count: Number }
   claim @count.value() == count_of(@kind) and @count.value() > 0
 
 type Kind =
@@ -46,14 +47,14 @@ pub fn range(low: Int, high: Int) -> Shape fails BadShape {
   claim if succeeds { result.count.value() == high - low + 1 }
 
   if low > high { fail :reversed_bounds(low, high) }
-  Shape { kind: :range(low, high), count: Number(u64(i128(high) - low)).plus(Number(1)) }
+  Shape { kind: Frozen.of(:range(low, high)), count: Number(u64(i128(high) - low)).plus(Number(1)) }
 }
 
 // False or true.
 pub fn flag() -> Shape {
   claim result.count.value() == 2
 
-  Shape { kind: :flag, count: Number(2) }
+  Shape { kind: Frozen.of(:flag), count: Number(2) }
 }
 
 // Either nothing, or a value of `inner`.
@@ -61,7 +62,7 @@ pub fn optional(take inner: Shape) -> Shape {
   claim result.count.value() == (old inner).count.value() + 1
 
   count = inner.count.plus(Number(1))
-  Shape { kind: :optional(inner), count }
+  Shape { kind: Frozen.of(:optional(inner)), count }
 }
 
 pub fn field(name: Str, take shape: Shape) -> Field { Field { name, shape } }
@@ -76,7 +77,7 @@ pub fn record(take fields: List<Field>) -> Shape fails BadShape {
   }
 
   count = count_fields(fields)
-  Shape { kind: :record(fields), count }
+  Shape { kind: Frozen.of(:record(fields)), count }
 }
 
 // A case that carries a value.
@@ -98,7 +99,7 @@ pub fn choice(take cases: List<Case>) -> Shape fails BadShape {
     count = count.plus(case.payload?.count else Number(1))
   }
 
-  Shape { kind: :choice(Choice { cases, starts, positions }), count }
+  Shape { kind: Frozen.of(:choice(Choice { cases, starts, positions })), count }
 }
 
 // One of several names.
@@ -115,7 +116,7 @@ pub fn list(take item: Shape, min_size: Size, max_size: Size) -> Shape fails Bad
   if min_size > max_size { fail :reversed_bounds(min_size, max_size) }
   proof geometric_series(item.count.value(), min_size, max_size)
   count = count_lists(item.count, min_size, max_size)
-  Shape { kind: :list(item, min_size, max_size), count }
+  Shape { kind: Frozen.of(:list(item, min_size, max_size)), count }
 }
 
 // The packed size, which is the fewest bits that can hold every number below the count.

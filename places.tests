@@ -1,0 +1,62 @@
+import random
+import ./model
+
+fn hero() -> Shape {
+  item = choice([label("key"), case("coins", range(1, 99))])
+  record([
+    field("level", range(1, 5)),
+    field("pet", optional(flag())),
+    field("bag", list(item, 0, 3)),
+  ])
+}
+
+fn sample() -> Value {
+  :record([:int(4), :absent, :list([:label("key"), :case("coins", :int(12))])])
+}
+
+test "a part is read from the number, unless this value lacks it" {
+  shape = hero()
+  (number, bag) = (shape.pack(sample()), shape.field("bag"))
+  expect shape.field("level").get(number) == :int(4)
+  expect shape.field("pet").get(number) == :absent
+  expect shape.field("pet").inner().get(number) is none
+  expect bag.item(0).get(number) == :label("key")
+  expect bag.item(0).case("coins").get(number) is none
+  expect bag.item(1).case("coins").get(number) == :int(12)
+  expect bag.item(2).get(number) is none
+  expect shape.place().get(number) == sample()
+  expect bag.item(0).get(shape.count) fails TooLarge {}
+}
+
+test "a part that the shape doesn't have can't be found" {
+  bag = hero().field("bag")
+  expect hero().field("name") fails NoSuchPart { wanted: `field named "name"` }
+  expect bag.field("level") fails NoSuchPart { .. }
+  expect bag.inner() fails NoSuchPart { wanted: "optional part" }
+  expect bag.item(3) fails NoSuchPart { wanted: "item 3" }
+  expect bag.item(-1) fails NoSuchPart { wanted: "item -1" }
+  expect bag.item(0).case("key") fails NoSuchPart { wanted: `case named "key" that holds a value` }
+  expect bag.item(0).case("map") fails NoSuchPart { .. }
+  expect "{NoSuchPart { wanted: "item 3" }}" == "the shape has no item 3"
+}
+
+test "get agrees with the model on every value of a small shape" (seed: u64) {
+  var rng = random.new(seed)
+  plan = model.small_plan(edit rng)
+  (path, _) = model.draw_path(edit rng, plan)
+  place = model.find_place(model.build(plan), path)
+  for at, value in model.all_values(plan) {
+    expect place.get(Number(u64(at))) == model.part_of(value, path)
+  }
+}
+
+test "get agrees with the model across words" (seed: u64) {
+  var rng = random.new(seed)
+  plan = model.large_plan(edit rng)
+  (shape, value) = (model.build(plan), model.draw_value(edit rng, plan))
+  number = shape.pack(value)
+  for _ in 0..8 {
+    (path, _) = model.draw_path(edit rng, plan)
+    expect model.find_place(shape, path).get(number) == model.part_of(value, path)
+  }
+}
