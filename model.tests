@@ -247,3 +247,17 @@ pub fn part_of(value: Value, path: [Turn]) -> Value? {
     else => none
   }
 }
+
+// The value has to have that part already.
+pub fn with_part(value: Value, path: [Turn], part: Value) -> Value {
+  [turn, ..] = path else return part
+  match (turn, value) {
+    (:field(at), :record(values)) =>
+      :record(values[..at] + [with_part(values[at], path[1..], part)] + values[at + 1..])
+    (:item(at), :list(values)) =>
+      :list(values[..at] + [with_part(values[at], path[1..], part)] + values[at + 1..])
+    (:inner, :present(held)) => :present(with_part(held, path[1..], part))
+    (:case(_), :case(name, held)) => :case(name, with_part(held, path[1..], part))
+    else => panic("the value has the part")
+  }
+}

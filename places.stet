@@ -1,10 +1,15 @@
-// Reads one part of a packed value by arithmetic, without unpacking the rest.
+// Reads or replaces one part of a packed value by arithmetic, without unpacking the rest.
 part of radix
 
 // Where one part of a shape is, within its numbers. Find it once, and use it on any number of that
-// shape. `shape` is the part's own.
-pub type Place { pub readonly shape: Shape, route: Route }
-  claim if @route is :inside(outer, step) { is_step(outer.shape, step, @shape) }
+// shape. `shape` is the part's own, and `weight` is what adding 1 to the part adds to the whole.
+pub type Place { pub readonly shape: Shape, route: Route, weight: Number }
+  claim if @route is :inside(outer, step) {
+    is_step(outer.shape, step, @shape)
+      and @weight.value() == outer.weight.value() * step.stride.value()
+  } else {
+    @weight.value() == 1
+  }
 
 type Route = whole | inside(Frozen<Place>, Step)
 type Turn = field(Size) | inner | case(Text) | item(Size)
@@ -20,11 +25,18 @@ pub NoSuchPart is Shown {
   fn text(self) -> Text { "the shape has no {@wanted}" }
 }
 
+// This value lacks the part, though other values of its shape have it.
+pub data Missing {}
+
+pub Missing is Shown {
+  fn text(self) -> Text { "the packed value doesn't have that part" }
+}
+
 // The place of the value as a whole, from which its parts are found.
 pub fn Shape.place(self) -> Place {
   claim identical(result.whole_shape(), self) and result.route is :whole
 
-  Place { shape: self, route: :whole }
+  Place { shape: self, route: :whole, weight: Number(1) }
 }
 
 // Short for `place().field(name)`.
@@ -94,7 +106,8 @@ pub fn Place.item(self, at: Int) -> Place fails NoSuchPart {
 fn Place.enter(self, take step: Step, shape: Shape) -> Place {
   proved require is_step(@shape, step, shape)
 
-  Place { shape, route: :inside(Frozen.of(self), step) }
+  weight = @weight.times(step.stride)
+  Place { shape, route: :inside(Frozen.of(self), step), weight }
 }
 
 // Returns this part of the value that `whole` stands for. It's none if that value lacks the part,
@@ -107,6 +120,28 @@ pub fn Place.get(self, whole: Number) -> Value? fails TooLarge {
   }
 
   @shape.value_at(try @find_digit(whole))
+}
+
+// Returns the number of the value that has `part` here, and is otherwise the same as `whole`'s. A
+// part that's missing can't be replaced, so replace the optional, choice or list around it.
+pub fn Place.replace(self, whole: Number, part: Value) -> Number
+    fails TooLarge | Missing | Mismatch {
+  claim succeeds
+    == (whole.value() < @whole_shape().count.value()
+      and @digit_of(whole.value()) is not none
+      and @shape.fits(part))
+  claim if succeeds and @digit_of(whole.value()) is some(digit) {
+    result.value() == whole.value() + (@shape.number_of(part) - digit) * @weight.value()
+  }
+
+  before = @find_digit(whole) else fail Missing {}
+  after = @shape.pack(part)
+  proof digit_is_within_whole(self, whole.value())
+  if after.is_below(before) {
+    whole.minus(before.minus(after).times(@weight))
+  } else {
+    whole.plus(after.minus(before).times(@weight))
+  }
 }
 
 // The part's own number, if it's there.
@@ -152,6 +187,29 @@ spec fn part_at(value: Value, turn: Turn) -> Value? {
     (:case(wanted), :case(name, held)) if name == wanted => held
     else => none
   }
+}
+
+// Whether two unpacked values are the same everywhere but here.
+pub spec fn Place.is_only_difference(self, a: Value, b: Value) -> Bool {
+  :inside(outer, step) = @route else return true
+  outer.is_only_difference(a, b)
+    and outer.part_of(a) is some(x)
+    and outer.part_of(b) is some(y)
+    and differ_only_at(x, y, step.turn)
+}
+
+spec fn differ_only_at(a: Value, b: Value, turn: Turn) -> Bool {
+  match (turn, a, b) {
+    (:field(at), :record(xs), :record(ys)) | (:item(at), :list(xs), :list(ys)) =>
+      others_agree(xs, ys, at)
+    (:inner, :present(_), :present(_)) => true
+    (:case(_), :case(a_name, _), :case(b_name, _)) => a_name == b_name
+    else => false
+  }
+}
+
+spec fn others_agree(xs: [Value], ys: [Value], at: Int) -> Bool {
+  xs.size == ys.size and every i in 0..xs.size { i == at or xs[i] == ys[i] }
 }
 
 spec fn Place.is_inside(self, outer: Place, turn: Turn) -> Bool {

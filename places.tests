@@ -60,3 +60,45 @@ test "get agrees with the model across words" (seed: u64) {
     expect model.find_place(shape, path).get(number) == model.part_of(value, path)
   }
 }
+
+test "replacing a part leaves the others as they were" {
+  shape = hero()
+  bag = shape.field("bag")
+  var number = shape.pack(sample())
+  number = bag.item(1).case("coins").replace(number, :int(99))
+  number = shape.field("level").replace(number, :int(1))
+  number = shape.field("pet").replace(number, :present(:flag(true)))
+  items = Value.list([:label("key"), :case("coins", :int(99))])
+  expect shape.unpack(number) == :record([:int(1), :present(:flag(true)), items])
+  expect shape.unpack(bag.replace(number, :list([])))
+    == :record([:int(1), :present(:flag(true)), :list([])])
+}
+
+test "a missing part, a bad part or a bad number isn't replaced" {
+  shape = hero()
+  (number, level, bag) = (shape.pack(sample()), shape.field("level"), shape.field("bag"))
+  expect shape.field("pet").inner().replace(number, :flag(true)) fails Missing {}
+  expect bag.item(0).case("coins").replace(number, :int(1)) fails Missing {}
+  expect bag.item(2).replace(number, :label("key")) fails Missing {}
+  expect level.replace(number, :int(6)) fails Mismatch { problem: :out_of_range(6, 1, 5), .. }
+  expect level.replace(shape.count, :int(1)) fails TooLarge {}
+}
+
+test "a run of replacements agrees with the model" (seed: u64, is_large: Bool) {
+  var rng = random.new(seed)
+  plan = if is_large { model.large_plan(edit rng) } else { model.small_plan(edit rng) }
+  shape = model.build(plan)
+  var value = model.draw_value(edit rng, plan), number = shape.pack(value)
+  for _ in 0..12 {
+    (path, part_plan) = model.draw_path(edit rng, plan)
+    (place, part) = (model.find_place(shape, path), model.draw_value(edit rng, part_plan))
+    if model.part_of(value, path) is none {
+      expect place.replace(number, part) fails Missing {}
+      continue
+    }
+
+    number = place.replace(number, part)
+    value = model.with_part(value, path, part)
+    expect shape.unpack(number) == value
+  }
+}

@@ -47,3 +47,36 @@ pub fn get_reads_the_part(shape: Shape, place: Place, value: Value) -> ProofOnly
 
   proof_only(found == place.part_of(value))
 }
+
+// Any part that a value has can be replaced by any that fits there. The result unpacks to a value
+// that has the new part, and is the same as the old one everywhere else.
+pub fn replace_changes_only_the_part(
+  shape: Shape,
+  place: Place,
+  value: Value,
+  part: Value,
+) -> ProofOnly<Bool> {
+  spec is_valid = identical(place.whole_shape(), shape)
+    and shape.fits(value)
+    and place.part_of(value) is not none
+    and place.shape.fits(part)
+
+  claim if is_valid { succeeds and result }
+
+  number = shape.pack(value)
+  proof if is_valid {
+    radix.number_is_in_range(shape, value)
+    radix.number_is_in_range(place.shape, part)
+    radix.digit_is_the_part(place, value)
+    radix.whole_stays_in_range(place, value, place.change(value, part))
+  }
+
+  changed = shape.unpack(place.replace(number, part))
+  proof if is_valid {
+    radix.only_the_part_changes(place, value, changed, place.change(value, part))
+    radix.digit_is_the_part(place, changed)
+    if place.part_of(changed) is some(found) { radix.number_is_unique(place.shape, found, part) }
+  }
+
+  proof_only(place.part_of(changed) == part and place.is_only_difference(value, changed))
+}

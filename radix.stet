@@ -4,7 +4,7 @@
 pub module
 
 part shapes, values, packing, unpacking, storage, places
-part proofs/counting, proofs/numbering, proofs/reading
+part proofs/counting, proofs/numbering, proofs/reading, proofs/replacing
 
 import big { Nat }
 import ./digits { Digits, Radix }
