@@ -127,6 +127,14 @@ internal fn Number.bits_to_count(self) -> Size {
   @minus(Number(1)).to_nat().bit_length()
 }
 
+// A float can't hold a wide number, so this takes the logarithm of its top 64 bits.
+internal fn Number.log2(self) -> F64 {
+  nat = @to_nat()
+  dropped = max(nat.bit_length() - 64, 0)
+  top = nat.shr(dropped).to_u64() else panic("64 bits fit in a word")
+  F64(top).log2() + F64(dropped)
+}
+
 pub proof fn Number.equals_by_value(self, other: Number) {
   claim (self == other) == (@value() == other.value())
 

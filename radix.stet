@@ -3,10 +3,11 @@
 
 pub module
 
-part shapes, values, packing, unpacking, storage, places
+part shapes, values, packing, unpacking, storage, places, report
 part proofs/counting, proofs/numbering, proofs/reading, proofs/replacing
 
 import big { Nat }
+import unicode
 import ./digits { Digits, Radix }
 import ./number
 

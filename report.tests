@@ -1,0 +1,64 @@
+import random
+import ./model
+
+test "three fields of five values" {
+  five = range(1, 5)
+  report = record([field("a", five), field("b", five), field("c", five)]).report()
+  expect "{report}" == """
+    part   shape        values  bits  as bit fields
+    a      1 to 5            5  2.32              3
+    b      1 to 5            5  2.32              3
+    c      1 to 5            5  2.32              3
+    total  record of 3     125  6.97              9
+
+    Packed, it takes 7 bits. As bit fields, it takes 9.
+    """
+}
+
+test "the parts inside options, choices and lists get rows" {
+  item = choice([label("key"), case("coins", range(1, 99)), case("lamp", flag())])
+  pet = optional(record([field("age", range(0, 20))]))
+  id = range(Int.min_value(), Int.max_value())
+  report = record([field("id", id), field("pet", pet), field("bag", list(item, 1, 3))]).report()
+  expect "{report}" == """
+    part         shape                                           values   bits  as bit fields
+    id           -9223372036854775808 to 9223372036854775807    1.84e19  64.00             64
+    pet          optional record of 1                                22   4.46              6
+    pet.age      0 to 20                                             21   4.39              5
+    bag          list of 1 to 3                               1,071,714  20.03             29
+    bag[]        choice of 3                                        102   6.67              9
+    bag[].coins  1 to 99                                             99   6.63              7
+    bag[].lamp   flag                                                 2   1.00              1
+    total        record of 3                                    4.34e26  88.49             99
+
+    Packed, it takes 89 bits. As bit fields, it takes 99.
+    """
+}
+
+test "a count beyond a float's range still has its exact bits" {
+  report = list(range(1, 5), 1000, 1000).report()
+  expect report.whole.exact_bits.to_fixed(6) == "2321.928095"
+  expect report.bits == 2322 and report.whole.bit_field_bits == 3000
+  expect short_count(report.whole.count) == "9.33e698"
+}
+
+test "a count is written out until it reaches a trillion" {
+  expect short_count(Number(999_999_999_999)) == "999,999,999,999"
+  expect short_count(Number(1_000_000_000_000)) == "1.00e12"
+}
+
+test "packing never loses to bit fields, and the fields' bits add up" (seed: u64) {
+  var rng = random.new(seed)
+  fields = List.filled_by(3, at => field("{at}", model.build(model.large_plan(edit rng))))
+  report = record(fields).report()
+  exact = report.whole.exact_bits
+  expect report.bits <= report.whole.bit_field_bits
+  expect exact - 1e-9 <= F64(report.bits) <= exact + 1.0
+
+  var sum = 0.0
+  for row in report.parts {
+    if row.path.size == 1 { sum += row.exact_bits }
+  }
+
+  expect (sum - exact).abs() < 1e-9
+}
