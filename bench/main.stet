@@ -1,0 +1,52 @@
+// Times each operation on shapes of one word, a few words and many words.
+import radix { Place, Shape, Value }
+import extra/timing
+
+data Sample { name: Text, shape: Shape, value: Value, place: Place }
+
+fn dice(size: Size) -> List<Value> { List.filled_by(size, at => Value.int(1 + at * 7 % 5)) }
+
+fn record_sample(size: Size) -> Sample {
+  die = radix.range(1, 5)
+  shape = radix.record(List.filled_by(size, at => radix.field("{at}", die)))
+  Sample {
+    name: "{size} fields",
+    shape,
+    value: :record(dice(size)),
+    place: shape.field("{size / 2}"),
+  }
+}
+
+fn list_sample(size: Size) -> Sample {
+  shape = radix.list(radix.range(1, 5), 0, size)
+  Sample {
+    name: "{size} items",
+    shape,
+    value: :list(dice(size)),
+    place: shape.place().item(size / 2),
+  }
+}
+
+fn main() {
+  samples = [
+    record_sample(3),
+    record_sample(25),
+    record_sample(100),
+    record_sample(1000),
+    list_sample(25),
+    list_sample(1000),
+    list_sample(100_000),
+  ]
+  report = timing.run(timing.Options { time_per_case: 200ms, rounds: 20 }, (edit bench) => {
+    for sample in samples {
+      Sample { name, shape, value, place } = sample
+      (values, numbers) = (timing.inputs([value]), timing.inputs([shape.pack(value)]))
+      bench.time("pack {name}", values, input => shape.pack(input))
+      bench.time("unpack {name}", numbers, number => shape.unpack(number))
+      bench.time("get 1 of {name}", numbers, number => place.get(number))
+      bench.time("replace 1 of {name}", numbers, number => place.replace(number, :int(2)))
+    }
+  })
+
+  Console.print(report.text())
+}
