@@ -45,6 +45,11 @@ pub BadShape is Shown {
 pub fn range(low: Int, high: Int) -> Shape fails BadShape {
   claim fails == (low > high)
   claim if succeeds { result.count.value() == high - low + 1 }
+  claim if succeeds {
+    every value: Value {
+      result.fits(value) == (value is :int(n) and low <= n <= high)
+    }
+  }
 
   if low > high { fail :reversed_bounds(low, high) }
   Shape { kind: Frozen.of(:range(low, high)), count: Number(u64(i128(high) - low)).plus(Number(1)) }
@@ -53,6 +58,7 @@ pub fn range(low: Int, high: Int) -> Shape fails BadShape {
 // False or true.
 pub fn flag() -> Shape {
   claim result.count.value() == 2
+  claim every value: Value { result.fits(value) == (value is :flag(_)) }
 
   Shape { kind: Frozen.of(:flag), count: Number(2) }
 }
@@ -60,6 +66,9 @@ pub fn flag() -> Shape {
 // Either nothing, or a value of `inner`.
 pub fn optional(take inner: Shape) -> Shape {
   claim result.count.value() == (old inner).count.value() + 1
+  claim every value: Value {
+    result.fits(value) == (value is :absent or (value is :present(held) and (old inner).fits(held)))
+  }
 
   count = inner.count.plus(Number(1))
   Shape { kind: Frozen.of(:optional(inner)), count }
@@ -69,7 +78,13 @@ pub fn field(name: Str, take shape: Shape) -> Field { Field { name, shape } }
 
 // A value for each field.
 pub fn record(take fields: List<Field>) -> Shape fails BadShape {
+  claim succeeds == are_distinct((old fields).map(field => field.name))
   claim if succeeds { result.count.value() == fields_count(old fields) }
+  claim if succeeds {
+    every value: Value {
+      result.fits(value) == (value is :record(values) and fields_fit(old fields, values))
+    }
+  }
 
   var names = Set<Text>()
   for field in fields {
@@ -88,11 +103,20 @@ pub fn label(name: Str) -> Case { Case { name, payload: none } }
 
 // One of several cases.
 pub fn choice(take cases: List<Case>) -> Shape fails BadShape {
+  claim succeeds == ((old cases).size > 0 and are_distinct((old cases).map(case => case.name)))
   claim if succeeds { result.count.value() == cases_count(old cases) }
+  claim if succeeds {
+    every value: Value {
+      result.fits(value) == any case in old cases { case_fits(case, value) }
+    }
+  }
 
   if cases.is_empty() { fail :no_cases }
   var starts = List<Number>(), positions = Map<Text, Size>(), count = Number(0)
   for at, case in cases {
+    invariant every name, i in positions { i < at and cases[i].name == name }
+    invariant every i in 0..at { positions.get(cases[i].name) == i }
+
     if positions.has(case.name) { fail :repeated_name(case.name) }
     positions[case.name] = at
     starts.push(count)
@@ -111,6 +135,15 @@ pub fn list(take item: Shape, min_size: Size, max_size: Size) -> Shape fails Bad
   claim fails == (min_size > max_size)
   claim if succeeds {
     result.count.value() == lists_count((old item).count.value(), min_size, max_size)
+  }
+
+  claim if succeeds {
+    every value: Value {
+      result.fits(value)
+        == (value is :list(values)
+          and min_size <= values.size <= max_size
+          and items_fit(old item, values))
+    }
   }
 
   if min_size > max_size { fail :reversed_bounds(min_size, max_size) }
@@ -184,4 +217,10 @@ spec fn lists_count(radix: Int, min_size: Int, max_size: Int) -> Int {
 
 spec fn empty_lists(min_size: Int) -> Int {
   if min_size <= 0 { 1 } else { 0 }
+}
+
+spec fn are_distinct(names: [Text]) -> Bool {
+  every j in 0..names.size {
+    every i in 0..j { names[i] != names[j] }
+  }
 }

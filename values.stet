@@ -85,3 +85,11 @@ spec fn fields_fit(fields: [Field], values: [Value]) -> Bool {
 spec fn items_fit(item: Shape, values: [Value]) -> Bool {
   every value in values { item.fits(value) }
 }
+
+spec fn case_fits(case: Case, value: Value) -> Bool {
+  match value {
+    :label(name) => name == case.name and case.payload is none
+    :case(name, held) => name == case.name and case.payload is some(payload) and payload.fits(held)
+    else => false
+  }
+}
