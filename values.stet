@@ -12,6 +12,21 @@ pub type Value =
   | case(Text, Value)
   | list(List<Value>)
 
+pub Value is Shown {
+  fn text(self) -> Text {
+    match self {
+      :int(n) => "int({n})"
+      :flag(is_set) => "flag({is_set})"
+      :absent => "absent"
+      :present(held) => "present({held})"
+      :record(values) => "record({values})"
+      :label(name) => "label(\"{name}\")"
+      :case(name, held) => "case(\"{name}\", {held})"
+      :list(values) => "list({values})"
+    }
+  }
+}
+
 // A value doesn't fit its shape. `path` says where, as in "bag[2].kind", and is empty if it's the
 // value as a whole.
 pub data Mismatch { path: Text = "", problem: Problem }
