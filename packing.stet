@@ -3,6 +3,8 @@ part of radix
 
 // Returns the value's number, which is below the count.
 pub fn Shape.pack(self, value: Value) -> Number fails Mismatch {
+  claim terminates
+  claim never panics except ["deep recursion"]
   claim succeeds == @fits(value)
   claim if succeeds { result.value() == @number_of(value) }
 

@@ -113,6 +113,8 @@ fn Place.enter(self, take step: Step, shape: Shape) -> Place {
 // Returns this part of the value that `whole` stands for. It's none if that value lacks the part,
 // because an optional part is absent, a choice is another case or a list is too short.
 pub fn Place.get(self, whole: Number) -> Value? fails TooLarge {
+  claim terminates
+  claim never panics except ["deep recursion"]
   claim succeeds == (whole.value() < @whole_shape().count.value())
   claim if succeeds { (result is none) == (@digit_of(whole.value()) is none) }
   claim if succeeds and result is some(part) {
@@ -126,6 +128,8 @@ pub fn Place.get(self, whole: Number) -> Value? fails TooLarge {
 // part that's missing can't be replaced, so replace the optional, choice or list around it.
 pub fn Place.replace(self, whole: Number, part: Value) -> Number
     fails TooLarge | Missing | Mismatch {
+  claim terminates
+  claim never panics except ["deep recursion"]
   claim succeeds
     == (whole.value() < @whole_shape().count.value()
       and @digit_of(whole.value()) is not none

@@ -10,6 +10,8 @@ pub TooLarge is Shown {
 
 // Returns the value that has this number. Every number below the count has one.
 pub fn Shape.unpack(self, number: Number) -> Value fails TooLarge {
+  claim terminates
+  claim never panics except ["deep recursion"]
   claim succeeds == (number.value() < @count.value())
   claim if succeeds { @fits(result) and @number_of(result) == number.value() }
 
