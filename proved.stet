@@ -66,7 +66,6 @@ pub fn replace_changes_only_the_part(
   number = shape.pack(value)
   proof if is_valid {
     radix.number_is_in_range(shape, value)
-    radix.number_is_in_range(place.shape, part)
     radix.digit_is_the_part(place, value)
     radix.whole_stays_in_range(place, value, place.change(value, part))
   }

@@ -53,7 +53,7 @@ pub fn Shape.to_bytes(self, number: Number) -> List<u8> fails TooLarge {
 
   @check_number(number)
   size = @byte_count()
-  proof bits_fit_in_bytes(number.value(), @bits(), size)
+  proof bits_fit_in_bytes(number.value(), @bits(), size)  // This is why the next line can't panic.
   bytes = number.to_nat().padded_bytes(size) else panic("a number fits in its shape's bytes")
   bytes.reversed()
 }

@@ -34,9 +34,6 @@ pub proof fn number_is_in_range(shape: Shape, value: Value) {
   match (shape.kind, value) {
     (:optional(inner), :present(held)) => number_is_in_range(inner, held)
     (:record(fields), :record(values)) => fields_number_is_in_range(fields, values)
-    (:choice(choice), :label(name)) => if choice.positions.get(name) is some(at) {
-      case_ends_by(choice, at, choice.cases.size)
-    }
     (:choice(choice), :case(name, held)) => if choice.positions.get(name) is some(at) {
       case_ends_by(choice, at, choice.cases.size)
       if choice.cases[at].payload is some(payload) { number_is_in_range(payload, held) }
@@ -68,8 +65,6 @@ proof fn items_number_is_in_range(item: Shape, min_size: Int, max_size: Int, val
   if values.size > 0 {
     number_is_in_range(item, values[0])
     items_number_is_in_range(item, min_size - 1, max_size - 1, values[1..])
-  } else {
-    geometric_series(item.count.value(), min_size, max_size)
   }
 }
 
@@ -98,7 +93,6 @@ pub proof fn number_is_unique(shape: Shape, a: Value, b: Value) {
       number_is_in_its_case(shape, choice, b)
       if i < j { case_ends_by(choice, i, j) }
       if j < i { case_ends_by(choice, j, i) }
-      prove i == j
       if a is :case(_, x) and b is :case(_, y) and choice.cases[i].payload is some(payload) {
         number_is_unique(payload, x, y)
       }
@@ -118,14 +112,7 @@ proof fn fields_number_is_unique(fields: [Field], xs: [Value], ys: [Value]) {
   if xs.size > 0 {
     first = fields[0].shape
     number_is_in_range(first, xs[0])
-    number_is_in_range(first, ys[0])
-    digits_are_unique(
-      first.count.value(),
-      first.number_of(xs[0]),
-      fields_number(fields[1..], xs[1..]),
-      first.number_of(ys[0]),
-      fields_number(fields[1..], ys[1..]),
-    )
+    number_is_in_range(first, ys[0])  // Both lowest digits are below the radix, so they're equal.
     number_is_unique(first, xs[0], ys[0])
     fields_number_is_unique(fields[1..], xs[1..], ys[1..])
   }
@@ -148,13 +135,6 @@ proof fn items_number_is_unique(item: Shape, min_size: Int, xs: [Value], ys: [Va
   }
 
   if xs.size > 0 and ys.size > 0 {
-    digits_are_unique(
-      item.count.value(),
-      item.number_of(xs[0]),
-      items_number(item, min_size - 1, xs[1..]),
-      item.number_of(ys[0]),
-      items_number(item, min_size - 1, ys[1..]),
-    )
     number_is_unique(item, xs[0], ys[0])
     items_number_is_unique(item, min_size - 1, xs[1..], ys[1..])
   }

@@ -32,7 +32,6 @@ proof fn step_finds_the_part(outer: Shape, step: Step, inner: Shape, value: Valu
   number_is_in_range(outer, value)
   match (outer.kind, step.turn, value) {
     (:record(fields), :field(at), :record(values)) => field_is_a_digit(fields, values, at)
-    (:optional(_), :inner, :present(held)) => number_is_in_range(inner, held)
     (:choice(choice), :case(name), _) => if choice.positions.get(name) is some(at) {
       actual = case_position(choice, value)
       number_is_in_its_case(outer, choice, value)

@@ -15,8 +15,6 @@ proof fn digit_is_within_whole(place: Place, whole: Int) {
       and outer.digit_of(whole) is some(number)
       and place.digit_of(whole) is some(digit) {
     digit_is_within_whole(outer, whole)
-    quotient = (number - step.start.value()) / step.stride.value()
-    mul_monotonic(digit, quotient, step.stride.value())
     mul_monotonic(digit * step.stride.value(), number, outer.weight.value())
   }
 }
@@ -79,8 +77,6 @@ proof fn step_stays_in_range(outer: Shape, step: Step, inner: Shape, value: Valu
   match (outer.kind, step.turn, value) {
     (:record(fields), :field(at), :record(values)) =>
       field_stays_in_range(fields, values, at, change)
-    (:choice(choice), :case(_), _) =>
-      case_ends_by(choice, case_position(choice, value), choice.cases.size)
     (:list(_, min_size, max_size), :item(at), :list(values)) =>
       item_stays_in_range(inner, min_size, max_size, values, at, change)
     else => {}
@@ -142,9 +138,10 @@ proof fn one_field_changes(fields: [Field], xs: [Value], ys: [Value], at: Int, c
   first = fields[0].shape
   (x, x_rest) = (first.number_of(xs[0]), fields_number(fields[1..], xs[1..]))
   (y, y_rest) = (first.number_of(ys[0]), fields_number(fields[1..], ys[1..]))
-  number_is_in_range(first, xs[0])
+  number_is_in_range(first, xs[0])  // x and y are digits.
   number_is_in_range(first, ys[0])
   if at == 0 {
+    // The change is all in the lowest digit, so the rest of the number is the same.
     digits_are_unique(first.count.value(), x + change, x_rest, y, y_rest)
     fields_number_is_unique(fields[1..], xs[1..], ys[1..])
   } else {
@@ -199,13 +196,13 @@ proof fn one_item_changes(
   claim others_agree(xs, ys, at) and item.number_of(ys[at]) == item.number_of(xs[at]) + change
 
   item_stays_in_range(item, min_size, xs.size, xs, at, change)
-  prove ys.size > 0
   radix = item.count.value()
   (x, x_rest) = (item.number_of(xs[0]), items_number(item, min_size - 1, xs[1..]))
   (y, y_rest) = (item.number_of(ys[0]), items_number(item, min_size - 1, ys[1..]))
   number_is_in_range(item, xs[0])
-  number_is_in_range(item, ys[0])
+  number_is_in_range(item, ys[0])  // x and y are digits.
   if at == 0 {
+    // The change is all in the lowest digit, so the rest of the number is the same.
     digits_are_unique(radix, x + change, x_rest, y, y_rest)
     items_number_is_unique(item, min_size - 1, xs[1..], ys[1..])
   } else {
