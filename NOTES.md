@@ -4,6 +4,10 @@
 - **Which number does a value get?** SPEC.md asks only that it has exactly one. We made the first
   field the lowest digit, as README.md describes. Users will store these numbers, so treat that
   order as a file format.
+- **What's a short list?** SPEC.md gives no limit, so the package has none. A list of a million
+  small items takes seconds, and a maximum in the billions can exhaust memory as it's described.
+- **What does replacing a missing part do,** such as an item past a list's end? It fails, since
+  making room for it would change more than that one field.
 
 ## Rules that must always hold
 1. Every valid value has exactly one number, and unpacking that number gives the value back.
@@ -13,3 +17,11 @@
 4. The packed size is the fewest bits that can hold the count.
 5. Reading one field from the number gives what unpacking the whole value would.
 6. Replacing one field changes that field, and leaves all the others as they were.
+
+## Other rules
+- A range's bounds are Ints, so the widest range has 2^64 values.
+- A shape with one value takes no bits, words or bytes.
+- Any text can be a name. Paths in errors and reports are for people, and are never parsed.
+- If several parts of a record or a list don't fit, the `Mismatch` names the last of them.
+- A `Mismatch` from `replace` gives its path from the replaced part, and not from the whole value.
+- A report cuts a count of a trillion or more to its first three digits, as in 1.84e19.

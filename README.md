@@ -1,4 +1,109 @@
 # radix
 
 Packs bounded fields, options and variants into a single number by counting their possibilities, so
-that no field wastes a fraction of a bit.
+that no field wastes a fraction of a bit. Three fields with five values each take nine bits apart,
+but have only 125 combinations, which fit in seven.
+
+Add this folder to your project with `stet add DIR local/radix`, and then:
+
+```stet
+import local/radix { field, range }
+
+fn main() {
+  five = range(1, 5)
+  review = radix.record([field("food", five), field("service", five), field("price", five)])
+
+  number = review.pack(:record([:int(4), :int(2), :int(5)]))
+  save = review.to_bytes(number)  // This is one byte, which holds 108.
+
+  service = review.field("service")
+  revised = service.replace(review.from_bytes(save), :int(3))
+  Console.print("{review.unpack(revised)}\n\n{review.report()}")
+}
+```
+```text
+record([int(4), int(3), int(5)])
+
+part     shape        values  bits  as bit fields
+food     1 to 5            5  2.32              3
+service  1 to 5            5  2.32              3
+price    1 to 5            5  2.32              3
+total    record of 3     125  6.97              9
+
+Packed, it takes 7 bits. As bit fields, it takes 9.
+```
+demo/main.stet uses options, choices and lists too. Build it with `stet build demo/main.stet`.
+
+## Shapes and values
+A `Shape` describes a set of `Value`s. Shapes nest freely, and bounds include both ends.
+
+| Shape | Its values | Their order |
+|-|-|-|
+| `range(low, high)` | `:int(n)` | Lowest first |
+| `flag()` | `:flag(false)`, `:flag(true)` | False first |
+| `optional(inner)` | `:absent`, `:present(value)` | Absent first |
+| `record([field(name, shape), …])` | `:record([value, …])`, in the fields' order | The first field changes fastest |
+| `choice([label(name), case(name, shape), …])` | `:label(name)`, `:case(name, value)` | Case by case |
+| `labels([name, …])` | `:label(name)` | As listed |
+| `list(item, min_size, max_size)` | `:list([value, …])` | Shortest first, and then the first item changes fastest |
+
+Reversed bounds, a choice with no cases and a repeated name fail with `BadShape`.
+
+A value's number is its position in that order, from 0. **A number doesn't say which shape it's
+for.** If you change a shape, stored numbers may read as other values, so unpack them with the old
+shape and pack them with the new one.
+
+## Calls
+| Call | What it does |
+|-|-|
+| `shape.count`, `shape.bits()` | How many values there are, and the packed size |
+| `shape.pack(value)` | Returns the value's `Number`, or fails with a `Mismatch` that says where it doesn't fit |
+| `shape.unpack(number)` | Returns the value |
+| `shape.to_words(number)`, `shape.to_bytes(number)` | Writes `shape.word_count()` u64s or `shape.byte_count()` bytes, lowest first |
+| `shape.from_words(words)`, `shape.from_bytes(bytes)` | Reads those back, or fails with `WrongLength` |
+| `shape.field(name)`, `shape.place()` | Returns the `Place` of a field, or of the whole value |
+| `place.field(name)`, `.item(index)`, `.case(name)`, `.inner()` | Goes into a record, a list, a case or an optional part, or fails with `NoSuchPart` |
+| `place.get(number)` | Reads one part without unpacking the rest. It's none if this value lacks the part, as when its list is too short |
+| `place.replace(number, value)` | Returns the number with one part replaced. It fails with `Missing` if this value lacks the part, so to add one, replace the list, choice or optional part around it |
+| `shape.report()` | Returns rows for the shape and its parts, which print as the table above |
+
+Each of these that takes or reads a number fails with `TooLarge` unless it's below the count. A
+`Number` has any size. Convert it with `Number(word)`, `to_u64()`, `Number.from_nat(nat)` and
+`to_nat()`.
+
+In a report, "bits" is the base-2 logarithm of a part's count, so a record's is the sum of its
+fields'. "As bit fields" rounds each range, flag, tag and list length up to whole bits. There, a
+choice's cases share their room, and a list has room for its longest size.
+
+## Speed and size
+These are from bench/main.stet, on one core, with five values for each field.
+
+| Shape | `pack` | `unpack` | `get` | `replace` |
+|-|-:|-:|-:|-:|
+| 3 fields, in one word | 26 ns | 42 ns | 22 ns | 30 ns |
+| 25 fields, in one word | 140 ns | 210 ns | 23 ns | 32 ns |
+| 1,000 fields, in 37 words | 9 µs | 18 µs | 0.9 µs | 1 µs |
+| A list of 100,000, in 3,629 words | 10 ms | 44 ms | 1 ms | 1 ms |
+
+The package sets no limits. For a very wide shape, the time grows with the square of its size, and
+a list's count is worked out in full when it's described. So if shapes come from outside your
+program, limit their sizes and depth first.
+
+## What's proved
+These hold for every shape, in each call that returns or fails. The laws about several calls are in
+proved.stet. They rely on the claims of Stet's `big` package.
+- `pack` accepts exactly the values that the shape describes. Each gets a number below the count,
+  and unpacking that gives the value back, so no two share a number.
+- Every number below the count unpacks to a valid value, which packs to the same number. Any other
+  number is refused.
+- The packed size is the fewest bits that can hold the count.
+- A number that's written as words or bytes takes the fewest that hold those bits, and reads back
+  unchanged.
+- `get` returns the part that the unpacked value has there, or none if it has no such part.
+- `replace` accepts any valid part in place of one that's there. The result has the new part, and
+  all the others are unchanged.
+- `pack`, `unpack`, `get` and `replace` always end, and don't panic, given enough memory and stack.
+
+The report, the wording of errors and the `labels` shorthand are only tested. The order of the
+numbers is proved against a formula in packing.stet. That this is the order in the table above is
+tested, with a model that lists every value of small shapes, and counts them for large ones.
