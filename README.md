@@ -104,6 +104,7 @@ proved.stet. They rely on the claims of Stet's `big` package.
   all the others are unchanged.
 - `pack`, `unpack`, `get` and `replace` always end, and don't panic, given enough memory and stack.
 
-The report, the wording of errors and the `labels` shorthand are only tested. The order of the
-numbers is proved against a formula in packing.stet. That this is the order in the table above is
-tested, with a model that lists every value of small shapes, and counts them for large ones.
+The report, the wording of errors and the shorthands `labels` and `shape.field` are only tested. The
+order of the numbers is proved against a formula in packing.stet. That this is the order in the
+table above is tested, with a model that lists every value of small shapes, and counts them for
+large ones.

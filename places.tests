@@ -82,6 +82,8 @@ test "a missing part, a bad part or a bad number isn't replaced" {
   expect bag.item(2).replace(number, :label("key")) fails Missing {}
   expect level.replace(number, :int(6)) fails Mismatch { problem: :out_of_range(6, 1, 5), .. }
   expect level.replace(shape.count, :int(1)) fails TooLarge {}
+  expect "{Missing {}}" == "the packed value doesn't have that part"
+  expect "{TooLarge {}}" == "the number is too large for its shape"
 }
 
 test "a run of replacements agrees with the model" (seed: u64, is_large: Bool) {
