@@ -136,6 +136,57 @@ fn weighted_sum(parts: [Plan], values: [Value]) -> Nat {
   sum
 }
 
+// How many bits a value fills when it's written as ordinary bit fields, one after another.
+pub fn written_bits(plan: Plan, value: Value) -> Int {
+  match (plan, value) {
+    (:range(_, _), _) | (:flag, _) => whole_bits(count(plan))
+    (:optional(_), :absent) => 1
+    (:optional(inner), :present(held)) => 1 + written_bits(inner, held)
+    (:record(fields), :record(values)) =>
+      List.filled_by(fields.size, at => written_bits(fields[at], values[at])).sum()
+    (:choice(cases), :label(_)) => tag_bits(cases.size)
+    (:choice(cases), :case(name, held)) => {
+      payload = cases[position_of(name)] else panic("it has a payload")
+      tag_bits(cases.size) + written_bits(payload, held)
+    }
+    (:list(item, min_size, max_size), :list(values)) =>
+      tag_bits(max_size - min_size + 1) + values.sum(held => written_bits(item, held))
+    else => panic("the value fits the plan")
+  }
+}
+
+// A value that fills as many bit fields as any, for plans that are too large to list.
+pub fn longest_value(plan: Plan) -> Value {
+  match plan {
+    :range(_, high) => :int(high)
+    :flag => :flag(true)
+    :optional(inner) => :present(longest_value(inner))
+    :record(fields) => :record(fields.map(field => longest_value(field)))
+    :choice(cases) => {
+      values = List.filled_by(cases.size, at => {
+        payload = cases[at] else return Value.label(name_of(at))
+        Value.case(name_of(at), longest_value(payload))
+      })
+
+      values.max_by(value => written_bits(plan, value)) else panic("a choice has a case")
+    }
+    :list(item, _, max_size) => :list(List.filled(max_size, longest_value(item)))
+  }
+}
+
+fn tag_bits(tags: Int) -> Int { whole_bits(Nat.from_u64(u64(tags))) }
+
+// Adds bits until there's a pattern for each value.
+fn whole_bits(values: Nat) -> Int {
+  var bits = 0, patterns = Nat.from_u64(1)
+  while patterns.compare(values) < 0 {
+    bits += 1
+    patterns = patterns.add(patterns)
+  }
+
+  bits
+}
+
 // A plan with few enough values to list.
 pub fn small_plan(edit rng: Rng) -> Plan {
   loop {
