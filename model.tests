@@ -312,3 +312,43 @@ pub fn with_part(value: Value, path: [Turn], part: Value) -> Value {
     else => panic("the value has the part")
   }
 }
+
+// Every part of a plan at any depth, with the way to it. Each comes just before those inside it.
+// A list's first item stands for all of them.
+pub fn all_parts(plan: Plan) -> List<(List<Turn>, Plan)> {
+  var parts = List<(List<Turn>, Plan)>()
+  for (turn, inner) in turns_from(plan) {
+    parts.push(([turn], inner))
+    for (rest, part) in all_parts(inner) { parts.push(([turn] + rest, part)) }
+  }
+
+  parts
+}
+
+fn turns_from(plan: Plan) -> List<(Turn, Plan)> {
+  match plan {
+    :range(_, _) | :flag => []
+    :optional(inner) => [(Turn.inner, inner)]
+    :record(fields) => List.filled_by(fields.size, at => (Turn.field(at), fields[at]))
+    :choice(cases) => {
+      var turns = List<(Turn, Plan)>()
+      for at, case in cases {
+        if case is some(payload) { turns.push((Turn.case(at), payload)) }
+      }
+
+      turns
+    }
+    :list(item, _, _) => [(Turn.item(0), item)]
+  }
+}
+
+// Spells a path as in "n0[2].n1", or without the indexes, as in "n0[].n1".
+pub fn path_text(path: [Turn], shows_indexes: Bool) -> Text {
+  pieces = path.map(turn => match turn {
+    :field(at) | :case(at) => ".{name_of(at)}"
+    :inner => ""
+    :item(at) => if shows_indexes { "[{at}]" } else { "[]" }
+  })
+
+  pieces.join("").trim_prefix(".")
+}

@@ -1,5 +1,5 @@
 import random
-import ./model
+import ./model { Plan, Turn }
 
 test "three fields of five values" {
   five = range(1, 5)
@@ -33,6 +33,50 @@ test "the parts inside options, choices and lists get rows" {
 
     Packed, it takes 89 bits. As bit fields, it takes 99.
     """
+}
+
+test "the parts inside a case's payload get rows, at any depth" {
+  point = record([field("x", range(1, 5)), field("y", range(1, 5))])
+  pen = choice([label("up"), case("down", optional(point))])
+  report = choice([case("dot", point), label("wait"), case("trace", list(pen, 2, 2))]).report()
+  expect "{report}" == """
+    part            shape                 values  bits  as bit fields
+    dot             record of 2               25  4.64              6
+    dot.x           1 to 5                     5  2.32              3
+    dot.y           1 to 5                     5  2.32              3
+    trace           list of 2                729  9.51             16
+    trace[]         choice of 2               27  4.75              8
+    trace[].down    optional record of 2      26  4.70              7
+    trace[].down.x  1 to 5                     5  2.32              3
+    trace[].down.y  1 to 5                     5  2.32              3
+    total           choice of 3              755  9.56             18
+
+    Packed, it takes 10 bits. As bit fields, it takes 18.
+    """
+}
+
+fn expect_row(row: ReportRow, path: [Turn], plan: Plan) {
+  count = model.count(plan)
+  expect row.path == model.path_text(path, shows_indexes: false)
+  expect row.count.to_nat() == count
+  expect row.bit_field_bits == model.written_bits(plan, model.longest_value(plan))
+
+  // This goes by the decimal digits, where the report goes by the binary ones.
+  digits = "{count}"
+  fraction = "0.{digits}".to_float() else panic("it's a decimal fraction")
+  expect (row.exact_bits - fraction.log2() - F64(digits.size) * 10.0.log2()).abs() < 1e-9
+}
+
+test "each field, payload and item has one row, with its own figures" (seed: u64, is_large: Bool) {
+  var rng = random.new(seed)
+  plan = if is_large { model.large_plan(edit rng) } else { model.small_plan(edit rng) }
+  report = model.build(plan).report()
+  expect_row(report.whole, [], plan)
+
+  // What an optional part holds shares that part's row.
+  parts = model.all_parts(plan).filter(((path, _)) => path.last() != Turn.inner)
+  expect report.parts.size == parts.size
+  for at, (path, part) in parts { expect_row(report.parts[at], path, part) }
 }
 
 test "as bit fields, a nested part is rounded up field by field" {
@@ -74,6 +118,22 @@ test "a count beyond a float's range still has its exact bits" {
 test "a count is written out until it reaches a trillion" {
   expect short_count(Number(999_999_999_999)) == "999,999,999,999"
   expect short_count(Number(1_000_000_000_000)) == "1.00e12"
+}
+
+test "a shape with no parts has just its total" {
+  expect "{flag().report()}" == """
+    part   shape  values  bits  as bit fields
+    total  flag        2  1.00              1
+
+    Packed, it takes 1 bit. As bit fields, it takes 1.
+    """
+}
+
+test "a long count is cut and not rounded, and large sizes have commas" {
+  expect short_count(Number(9_999_999_999_999)) == "9.99e12"
+  expect "{list(range(1, 5), 1000, 1000).report()}".ends_with(
+    "Packed, it takes 2,322 bits. As bit fields, it takes 3,000."
+  )
 }
 
 test "packing never loses to bit fields, and the fields' bits add up" (seed: u64) {
