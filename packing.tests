@@ -17,6 +17,18 @@ test "shorter lists come first" {
   expect shape.pack(:list(ints([1, 2, 3]))) == Number(110 + 321)
 }
 
+test "labels and cases are numbered as they're listed, and not by name" {
+  names: List<Str> = ["red", "Red", "", " amber", "grün", "a.b[0]"]
+  for shape in [labels(names), choice(names.map(name => label(name)))] {
+    for at, name in names {
+      expect shape.pack(:label(name)) == Number(u64(at))
+      expect shape.unpack(Number(u64(at))) == :label(name)
+    }
+
+    expect shape.pack(:label("amber")) fails Mismatch { problem: :unknown_case("amber"), .. }
+  }
+}
+
 test "every value of a small shape is numbered in order, with no gaps" (seed: u64) {
   var rng = random.new(seed)
   plan = model.small_plan(edit rng)

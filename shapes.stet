@@ -111,6 +111,10 @@ pub fn choice(take cases: List<Case>) -> Shape fails BadShape {
     }
   }
 
+  claim if succeeds {
+    result.kind is :choice(own) and identical(own.cases, old cases)
+  }
+
   if cases.is_empty() { fail :no_cases }
   var starts = List<Number>(), positions = Map<Text, Size>(), count = Number(0)
   for at, case in cases {
@@ -127,7 +131,21 @@ pub fn choice(take cases: List<Case>) -> Shape fails BadShape {
 }
 
 // One of several names.
-pub fn labels(names: [Str]) -> Shape fails BadShape { choice(names.map(name => label(name))) }
+pub fn labels(names: [Str]) -> Shape fails BadShape {
+  claim succeeds == (names.size > 0 and are_distinct(names))
+  claim if succeeds { result.count.value() == names.size }
+  claim if succeeds {
+    every value: Value {
+      result.fits(value) == (value is :label(name) and names.has(name))
+    }
+  }
+
+  claim if succeeds {
+    every at, name in names { result.number_of(:label(name)) == at }
+  }
+
+  choice(names.map(name => label(name)))
+}
 
 // From `min_size` to `max_size` values of `item`, including both. The count is worked out here, and
 // takes about as much memory as the longest list does when it's packed.
@@ -219,7 +237,7 @@ spec fn empty_lists(min_size: Int) -> Int {
   if min_size <= 0 { 1 } else { 0 }
 }
 
-spec fn are_distinct(names: [Text]) -> Bool {
+spec fn are_distinct<Name: Exact + Equal>(names: [Name]) -> Bool {
   every j in 0..names.size {
     every i in 0..j { names[i] != names[j] }
   }

@@ -38,6 +38,7 @@ test "a description with no values, or with a repeated name, is refused" {
   expect range(2, 1) fails :reversed_bounds(2, 1)
   expect list(flag(), 3, 2) fails :reversed_bounds(3, 2)
   expect choice([]) fails :no_cases
+  expect labels([]) fails :no_cases
   expect labels(["a", "b", "a"]) fails :repeated_name("a")
   expect record([field("a", flag()), field("a", flag())]) fails :repeated_name("a")
 }
