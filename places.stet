@@ -40,7 +40,19 @@ pub fn Shape.place(self) -> Place {
 }
 
 // Short for `place().field(name)`.
-pub fn Shape.field(self, name: Str) -> Place fails NoSuchPart { @place().field(name) }
+pub fn Shape.field(self, name: Str) -> Place fails NoSuchPart {
+  claim succeeds == (@kind is :record(fields) and fields.any(field => field.name == name))
+  claim if succeeds { identical(result.whole_shape(), self) }
+  claim if succeeds and @kind is :record(fields) {
+    any at in 0..fields.size {
+      fields[at].name == name
+        and identical(result.shape, fields[at].shape)
+        and result.is_inside(@place(), :field(at))
+    }
+  }
+
+  @place().field(name)
+}
 
 // A field of a record.
 pub fn Place.field(self, name: Str) -> Place fails NoSuchPart {

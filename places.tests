@@ -40,6 +40,15 @@ test "a part that the shape doesn't have can't be found" {
   expect "{NoSuchPart { wanted: "item 3" }}" == "the shape has no item 3"
 }
 
+test "a field is found by its exact name, whatever that is" {
+  names: List<Str> = ["b", "B", "", " b", "b.a", "[0]", "größe", "a"]
+  shape = record(names.map(name => field(name, range(0, 9))))
+  number = shape.pack(:record(List.filled_by(names.size, at => Value.int(at))))
+  for at, name in names { expect shape.field(name).get(number) == :int(at) }
+  expect shape.field("A") fails NoSuchPart { .. }
+  expect optional(shape).field("a") fails NoSuchPart { .. }
+}
+
 test "get agrees with the model on every value of a small shape" (seed: u64) {
   var rng = random.new(seed)
   plan = model.small_plan(edit rng)

@@ -1,6 +1,6 @@
 // Laws about several calls, each stated as a function that makes them. This file has no
 // "pub module" line, so the package's users can't import it.
-import ./radix { Number, Place, Shape, Value }
+import ./radix { Field, Number, Place, Shape, Value }
 
 // Every valid value gets a number below the count, and unpacking that gives the value back.
 pub fn unpacking_undoes_packing(shape: Shape, value: Value) -> Bool {
@@ -78,4 +78,49 @@ pub fn replace_changes_only_the_part(
   }
 
   proof_only(place.part_of(changed) == part and place.is_only_difference(value, changed))
+}
+
+// In any record, a field's name finds that field, and never another one.
+pub fn a_name_reads_its_field(fields: [Field], values: [Value], at: Size) -> Bool {
+  require at < values.size, values.size == fields.size
+  claim if is_valid_record(fields, values) { succeeds and result }
+
+  shape = radix.record(copy fields)
+  value = Value.record(copy values)
+  place = shape.field(fields[at].name)
+  found = place.get(shape.pack(value))
+  proof radix.digit_is_the_part(place, value)
+  proof if found is some(part) { radix.number_is_unique(place.shape, part, values[at]) }
+  found == values[at]
+}
+
+// Replacing a field by its name changes that field, and no other.
+pub fn a_name_replaces_its_field(fields: [Field], values: [Value], at: Size, part: Value) -> Bool {
+  require at < values.size, values.size == fields.size
+  claim if is_valid_record(fields, values) and fields[at].shape.fits(part) { succeeds and result }
+
+  shape = radix.record(copy fields)
+  value = Value.record(copy values)
+  place = shape.field(fields[at].name)
+  number = shape.pack(value)
+  proof radix.number_is_in_range(shape, value)
+  proof radix.digit_is_the_part(place, value)
+  replaced = place.replace(number, part)
+  proof radix.whole_stays_in_range(place, value, place.change(value, part))
+  changed = shape.unpack(replaced)
+  proof radix.only_the_part_changes(place, value, changed, place.change(value, part))
+  proof radix.digit_is_the_part(place, changed)
+  proof if place.part_of(changed) is some(found) {
+    radix.number_is_unique(place.shape, found, part)
+  }
+
+  var expected = copy values
+  expected[at] = part
+  changed == :record(expected)
+}
+
+spec fn is_valid_record(fields: [Field], values: [Value]) -> Bool {
+  values.size == fields.size and every at, field in fields {
+    field.shape.fits(values[at]) and every earlier in 0..at { fields[earlier].name != field.name }
+  }
 }

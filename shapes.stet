@@ -74,7 +74,11 @@ pub fn optional(take inner: Shape) -> Shape {
   Shape { kind: Frozen.of(:optional(inner)), count }
 }
 
-pub fn field(name: Str, take shape: Shape) -> Field { Field { name, shape } }
+pub fn field(name: Str, take shape: Shape) -> Field {
+  claim result.name == name and identical(result.shape, old shape)
+
+  Field { name, shape }
+}
 
 // A value for each field.
 pub fn record(take fields: List<Field>) -> Shape fails BadShape {
@@ -86,6 +90,9 @@ pub fn record(take fields: List<Field>) -> Shape fails BadShape {
     }
   }
 
+  // The fields keep their names and their order, since places are found by those.
+  claim if succeeds { result.kind is :record(own) and identical(own, old fields) }
+
   var names = Set<Text>()
   for field in fields {
     if not names.add(field.name) { fail :repeated_name(field.name) }
@@ -96,10 +103,18 @@ pub fn record(take fields: List<Field>) -> Shape fails BadShape {
 }
 
 // A case that carries a value.
-pub fn case(name: Str, take payload: Shape) -> Case { Case { name, payload } }
+pub fn case(name: Str, take payload: Shape) -> Case {
+  claim result.name == name and identical(result.payload, some(old payload))
+
+  Case { name, payload }
+}
 
 // A case that's just a name.
-pub fn label(name: Str) -> Case { Case { name, payload: none } }
+pub fn label(name: Str) -> Case {
+  claim result.name == name and result.payload is none
+
+  Case { name, payload: none }
+}
 
 // One of several cases.
 pub fn choice(take cases: List<Case>) -> Shape fails BadShape {
