@@ -24,6 +24,8 @@ pub fn Shape.byte_count(self) -> Size {
 }
 
 pub fn Shape.to_words(self, number: Number) -> List<u64> fails TooLarge {
+  claim terminates
+  claim never panics
   claim succeeds == (number.value() < @count.value())
   claim if succeeds {
     result.size == @word_count() and big.limbs_value(result) == number.value()
@@ -36,6 +38,8 @@ pub fn Shape.to_words(self, number: Number) -> List<u64> fails TooLarge {
 }
 
 pub fn Shape.from_words(self, words: [u64]) -> Number fails WrongLength | TooLarge {
+  claim terminates
+  claim never panics
   claim succeeds == (words.size == @word_count() and big.limbs_value(words) < @count.value())
   claim if succeeds { result.value() == big.limbs_value(words) }
 
@@ -46,6 +50,8 @@ pub fn Shape.from_words(self, words: [u64]) -> Number fails WrongLength | TooLar
 }
 
 pub fn Shape.to_bytes(self, number: Number) -> List<u8> fails TooLarge {
+  claim terminates
+  claim never panics
   claim succeeds == (number.value() < @count.value())
   claim if succeeds {
     result.size == @byte_count() and bytes_value(result) == number.value()
@@ -53,12 +59,21 @@ pub fn Shape.to_bytes(self, number: Number) -> List<u8> fails TooLarge {
 
   @check_number(number)
   size = @byte_count()
-  proof bits_fit_in_bytes(number.value(), @bits(), size)  // This is why the next line can't panic.
-  bytes = number.to_nat().padded_bytes(size) else panic("a number fits in its shape's bytes")
-  bytes.reversed()
+
+  // `Nat.padded_bytes` would do the padding, but it panics on a size that no memory could hold.
+  var bytes = number.to_nat().bytes()
+  spec shortest = bytes
+  proof shortest_bytes_fit(shortest, @bits(), size)
+  bytes.reverse()
+  bytes.grow_to(size, 0)
+  proof leading_zeros_add_nothing(bytes.reversed(), size - shortest.size)
+  prove bytes.reversed()[size - shortest.size..] == shortest
+  bytes
 }
 
 pub fn Shape.from_bytes(self, bytes: [u8]) -> Number fails WrongLength | TooLarge {
+  claim terminates
+  claim never panics
   claim succeeds == (bytes.size == @byte_count() and bytes_value(bytes) < @count.value())
   claim if succeeds { result.value() == bytes_value(bytes) }
 

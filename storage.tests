@@ -29,6 +29,17 @@ test "a stored number reads back" (seed: u64) {
   expect shape.from_bytes(shape.to_bytes(number)) == number
 }
 
+test "bytes are padded with zeros, and hold what the words do" (seed: u64) {
+  var rng = random.new(seed)
+  shape = model.build(model.large_plan(edit rng))
+  last = shape.count.minus(Number(1))
+  for number in [Number(0), Number.from_nat(last.to_nat().shr(rng.below(shape.bits() + 1))), last] {
+    (words, bytes) = (shape.to_words(number), shape.to_bytes(number))
+    expect bytes == words.flat_map(word => copy word.le_bytes()[..])[..shape.byte_count()]
+    expect shape.from_bytes(bytes) == number
+  }
+}
+
 test "a stored number that no value has, or of the wrong length, is refused" {
   shape = range(1, 125)
   expect shape.from_bytes([124]) == Number(124)

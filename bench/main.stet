@@ -43,6 +43,7 @@ fn main() {
       (values, numbers) = (timing.inputs([value]), timing.inputs([shape.pack(value)]))
       bench.time("pack {name}", values, input => shape.pack(input))
       bench.time("unpack {name}", numbers, number => shape.unpack(number))
+      bench.time("to_bytes {name}", numbers, number => shape.to_bytes(number))
       bench.time("get 1 of {name}", numbers, number => place.get(number))
       bench.time("replace 1 of {name}", numbers, number => place.replace(number, :int(2)))
     }
