@@ -41,6 +41,8 @@ pub fn Shape.place(self) -> Place {
 
 // Short for `place().field(name)`.
 pub fn Shape.field(self, name: Str) -> Place fails NoSuchPart {
+  claim terminates
+  claim never panics except ["deep recursion"]
   claim succeeds == (@kind is :record(fields) and fields.any(field => field.name == name))
   claim if succeeds { identical(result.whole_shape(), self) }
   claim if succeeds and @kind is :record(fields) {
@@ -56,6 +58,8 @@ pub fn Shape.field(self, name: Str) -> Place fails NoSuchPart {
 
 // A field of a record.
 pub fn Place.field(self, name: Str) -> Place fails NoSuchPart {
+  claim terminates
+  claim never panics except ["deep recursion"]
   claim succeeds == (@shape.kind is :record(fields) and fields.any(field => field.name == name))
   claim if succeeds and @shape.kind is :record(fields) {
     any at in 0..fields.size {
@@ -74,6 +78,8 @@ pub fn Place.field(self, name: Str) -> Place fails NoSuchPart {
 
 // What an optional part holds when it's present.
 pub fn Place.inner(self) -> Place fails NoSuchPart {
+  claim terminates
+  claim never panics except ["deep recursion"]
   claim succeeds == (@shape.kind is :optional(_))
   claim if succeeds { result.is_inside(self, :inner) }
 
@@ -83,6 +89,8 @@ pub fn Place.inner(self) -> Place fails NoSuchPart {
 
 // What a choice holds when it's this case.
 pub fn Place.case(self, name: Str) -> Place fails NoSuchPart {
+  claim terminates
+  claim never panics except ["deep recursion"]
   claim succeeds
     == (@shape.kind is :choice(choice)
       and choice.positions.get(name) is some(at)
@@ -102,6 +110,8 @@ pub fn Place.case(self, name: Str) -> Place fails NoSuchPart {
 
 // An item of a list, counting from 0.
 pub fn Place.item(self, at: Int) -> Place fails NoSuchPart {
+  claim terminates
+  claim never panics except ["deep recursion"]
   claim succeeds == (@shape.kind is :list(_, _, max_size) and 0 <= at < max_size)
   claim if succeeds { result.is_inside(self, :item(at)) }
 

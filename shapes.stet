@@ -43,6 +43,8 @@ pub BadShape is Shown {
 
 // The integers from `low` to `high`, including both.
 pub fn range(low: Int, high: Int) -> Shape fails BadShape {
+  claim terminates
+  claim never panics
   claim fails == (low > high)
   claim if succeeds { result.count.value() == high - low + 1 }
   claim if succeeds {
@@ -57,6 +59,8 @@ pub fn range(low: Int, high: Int) -> Shape fails BadShape {
 
 // False or true.
 pub fn flag() -> Shape {
+  claim terminates
+  claim never panics
   claim result.count.value() == 2
   claim every value: Value { result.fits(value) == (value is :flag(_)) }
 
@@ -65,6 +69,8 @@ pub fn flag() -> Shape {
 
 // Either nothing, or a value of `inner`.
 pub fn optional(take inner: Shape) -> Shape {
+  claim terminates
+  claim never panics
   claim result.count.value() == (old inner).count.value() + 1
   claim every value: Value {
     result.fits(value) == (value is :absent or (value is :present(held) and (old inner).fits(held)))
@@ -82,6 +88,8 @@ pub fn field(name: Str, take shape: Shape) -> Field {
 
 // A value for each field.
 pub fn record(take fields: List<Field>) -> Shape fails BadShape {
+  claim terminates
+  claim never panics except ["deep recursion"]
   claim succeeds == are_distinct((old fields).map(field => field.name))
   claim if succeeds { result.count.value() == fields_count(old fields) }
   claim if succeeds {
@@ -118,6 +126,8 @@ pub fn label(name: Str) -> Case {
 
 // One of several cases.
 pub fn choice(take cases: List<Case>) -> Shape fails BadShape {
+  claim terminates
+  claim never panics
   claim succeeds == ((old cases).size > 0 and are_distinct((old cases).map(case => case.name)))
   claim if succeeds { result.count.value() == cases_count(old cases) }
   claim if succeeds {
@@ -147,6 +157,8 @@ pub fn choice(take cases: List<Case>) -> Shape fails BadShape {
 
 // One of several names.
 pub fn labels(names: [Str]) -> Shape fails BadShape {
+  claim terminates
+  claim never panics
   claim succeeds == (names.size > 0 and are_distinct(names))
   claim if succeeds { result.count.value() == names.size }
   claim if succeeds {
@@ -165,6 +177,8 @@ pub fn labels(names: [Str]) -> Shape fails BadShape {
 // From `min_size` to `max_size` values of `item`, including both. The count is worked out here, and
 // takes about as much memory as the longest list does when it's packed.
 pub fn list(take item: Shape, min_size: Size, max_size: Size) -> Shape fails BadShape {
+  claim terminates
+  claim never panics except ["deep recursion"]
   claim fails == (min_size > max_size)
   claim if succeeds {
     result.count.value() == lists_count((old item).count.value(), min_size, max_size)
