@@ -84,3 +84,37 @@ test "a mismatch says where it is and what's wrong" {
   expect refusal(shape, :record([])) == "expected a size of 1, but found 0"
   expect refusal(shape, :list([])) == "expected a record"
 }
+
+test "if several parts don't fit, a mismatch names the last" {
+  digit = range(0, 9)
+  shape = record(["a", "b", "c"].map(name => field(name, digit)))
+  expect refusal(shape, :record(ints([10, 11, 0]))) == "b: expected 0 to 9, but found 11"
+  expect refusal(list(digit, 0, 3), :list(ints([10, 11, 0])))
+    == "[1]: expected 0 to 9, but found 11"
+}
+
+test "a mismatch says which kind of value was expected" {
+  expect refusal(flag(), :int(1)) == "expected a flag"
+  expect refusal(optional(flag()), :flag(true)) == "expected an optional part"
+  expect refusal(list(flag(), 0, 1), :record([])) == "expected a list"
+}
+
+test "one bad part, at any depth, is refused with the path to it" (seed: u64) {
+  var rng = random.new(seed)
+  plan = model.large_plan(edit rng)
+  (shape, value) = (model.build(plan), model.draw_value(edit rng, plan))
+  for _ in 0..8 {
+    (path, part_plan) = model.draw_path(edit rng, plan)
+    if model.part_of(value, path) is none { continue }
+
+    // No plan has a case with this name.
+    spoiled = model.with_part(value, path, :label("stranger"))
+    _ = shape.pack(spoiled) catch e {
+      expect e.path == model.path_text(path, shows_indexes: true)
+      expect (e.problem is :unknown_case("stranger")) == (part_plan is :choice(_))
+      continue
+    }
+
+    panic("{spoiled} was packed")
+  }
+}

@@ -156,6 +156,9 @@ pub fn Place.replace(self, whole: Number, part: Value) -> Number
     == (whole.value() < @whole_shape().count.value()
       and @digit_of(whole.value()) is not none
       and @shape.fits(part))
+  claim (fails TooLarge) == (whole.value() >= @whole_shape().count.value())
+  claim (fails Missing)
+    == (whole.value() < @whole_shape().count.value() and @digit_of(whole.value()) is none)
   claim if succeeds and @digit_of(whole.value()) is some(digit) {
     result.value() == whole.value() + (@shape.number_of(part) - digit) * @weight.value()
   }

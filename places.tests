@@ -113,3 +113,19 @@ test "a run of replacements agrees with the model" (seed: u64, is_large: Bool) {
     expect shape.unpack(number) == value
   }
 }
+
+test "a mismatch in a new part gives its path from that part" {
+  shape = hero()
+  items = Value.list([:label("key"), :case("coins", :int(0))])
+  expect shape.field("bag").replace(shape.pack(sample()), items) fails Mismatch {
+    path: "[1].coins",
+    problem: :out_of_range(0, 1, 99),
+  }
+}
+
+test "a bad number is reported before a missing part, and that before a bad part" {
+  shape = hero()
+  third = shape.field("bag").item(2)
+  expect third.replace(shape.count, :absent) fails TooLarge {}
+  expect third.replace(shape.pack(sample()), :absent) fails Missing {}
+}

@@ -41,6 +41,7 @@ pub fn Shape.from_words(self, words: [u64]) -> Number fails WrongLength | TooLar
   claim terminates
   claim never panics
   claim succeeds == (words.size == @word_count() and big.limbs_value(words) < @count.value())
+  claim (fails WrongLength) == (words.size != @word_count())
   claim if succeeds { result.value() == big.limbs_value(words) }
 
   check_length(words.size, @word_count())
@@ -75,6 +76,7 @@ pub fn Shape.from_bytes(self, bytes: [u8]) -> Number fails WrongLength | TooLarg
   claim terminates
   claim never panics
   claim succeeds == (bytes.size == @byte_count() and bytes_value(bytes) < @count.value())
+  claim (fails WrongLength) == (bytes.size != @byte_count())
   claim if succeeds { result.value() == bytes_value(bytes) }
 
   check_length(bytes.size, @byte_count())

@@ -48,6 +48,7 @@ test "a stored number that no value has, or of the wrong length, is refused" {
   expect shape.to_bytes(Number(125)) fails TooLarge {}
   expect shape.to_words(Number(125)) fails TooLarge {}
   expect shape.from_bytes([1, 0]) fails WrongLength { found: 2, expected: 1 }
+  expect shape.from_bytes([255, 255]) fails WrongLength { found: 2, expected: 1 }
   expect shape.from_words([]) fails WrongLength { found: 0, expected: 1 }
   expect "{WrongLength { found: 2, expected: 1 }}" == "expected a length of 1, but found 2"
 }
