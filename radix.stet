@@ -4,7 +4,7 @@
 pub module
 
 part shapes, values, packing, unpacking, storage, places, report
-part proofs/counting, proofs/numbering, proofs/reading, proofs/replacing
+part proofs/counting, proofs/numbering, proofs/reading, proofs/replacing, proofs/bit_fields
 
 import big { Nat }
 import unicode

@@ -16,6 +16,13 @@ pub data ReportRow {
 }
 
 pub fn Shape.report(self) -> Report {
+  claim result.bits == @bits() and result.whole.bit_field_bits == bit_field_size(self)
+  claim result.whole.count.value() == @count.value()
+
+  // Packing never takes more room than bit fields do.
+  claim result.bits <= result.whole.bit_field_bits
+
+  proof packing_never_loses(self, @bits())
   var parts = List<ReportRow>()
   @add_part_rows("", edit parts)
   Report { bits: @bits(), whole: @row(""), parts }
@@ -24,21 +31,36 @@ pub fn Shape.report(self) -> Report {
 // The size with ordinary bit fields, where each range, flag, tag and list length is rounded up to
 // whole bits. A choice's cases share their room, and a list has room for its longest size.
 pub fn Shape.bit_field_bits(self) -> Int {
+  claim result == bit_field_size(self)
+
+  proof big.bit_size_from_bounds(@count.value() - 1, @bits())
   match @kind {
     :range(_, _) | :flag => @bits()
     :optional(inner) => 1 + inner.bit_field_bits()
     :record(fields) => fields.sum(field => field.shape.bit_field_bits())
     :choice(choice) => {
       var widest = 0
-      for case in choice.cases {
+      for at, case in choice.cases {
+        invariant widest == widest_payload(choice.cases[..at])
+
         if case.payload is some(payload) { widest = max(widest, payload.bit_field_bits()) }
       }
 
-      (choice.cases.size - 1).bit_width() + widest
+      bits_to_hold(choice.cases.size - 1) + widest
     }
     :list(item, min_size, max_size) =>
-      (max_size - min_size).bit_width() + max_size * item.bit_field_bits()
+      bits_to_hold(max_size - min_size) + max_size * item.bit_field_bits()
   }
+}
+
+fn bits_to_hold(largest: Size) -> Int {
+  claim result == big.bit_size(largest)
+
+  bits = largest.bit_width()
+  proof big.power_of_two_is_shift(bits)
+  proof if bits > 0 { big.power_of_two_is_shift(bits - 1) }
+  proof big.bit_size_from_bounds(largest, bits)
+  bits
 }
 
 fn Shape.row(self, path: Str) -> ReportRow {
@@ -107,4 +129,34 @@ fn short_count(count: Number) -> Text {
   if count.to_u64() is some(n) and n < 1_000_000_000_000 { return Int(n).with_commas() }
   digits = "{count}"
   "{digits[..1]}.{digits[1..3]}e{digits.size - 1}"
+}
+
+// What `bit_field_bits` has to return. `big.bit_size(n)` is how many bits hold the numbers 0 to n.
+spec fn bit_field_size(shape: Shape) -> Int {
+  claim result >= 0
+
+  match shape.kind {
+    :range(low, high) => big.bit_size(high - low)
+    :flag => 1
+    :optional(inner) => 1 + bit_field_size(inner)
+    :record(fields) => fields_size(fields)
+    :choice(choice) => big.bit_size(choice.cases.size - 1) + widest_payload(choice.cases)
+    :list(item, min_size, max_size) =>
+      big.bit_size(max_size - min_size) + max_size * bit_field_size(item)
+  }
+}
+
+spec fn fields_size(fields: [Field]) -> Int {
+  claim result >= 0
+
+  fields.sum(field => bit_field_size(field.shape))
+}
+
+spec fn widest_payload(cases: [Case]) -> Int {
+  claim result >= 0
+
+  if cases.size == 0 { return 0 }
+  others = widest_payload(cases[..cases.size - 1])
+  payload = cases[cases.size - 1].payload else return others
+  max(others, bit_field_size(payload))
 }

@@ -1,0 +1,111 @@
+// Shows that bit fields have a pattern for every value, so they're never smaller than the packed
+// size.
+part of radix
+
+proof fn packing_never_loses(shape: Shape, bits: Int) {
+  require bits == 0 or big.power(2, bits - 1) < shape.count.value()
+
+  claim bits <= bit_field_size(shape)
+
+  bit_fields_have_room(shape)
+  if bits > bit_field_size(shape) {
+    big.power_of_two_is_monotonic(bit_field_size(shape), bits - 1)
+  }
+}
+
+proof fn bit_fields_have_room(shape: Shape) {
+  claim shape.count.value() <= big.power(2, bit_field_size(shape))
+
+  match shape.kind {
+    :range(low, high) => big.bit_size_upper_bound(high - low)
+    :flag => {}
+    :optional(inner) => bit_fields_have_room(inner)
+    :record(fields) => fields_have_room(fields)
+    :choice(choice) => {
+      cases_have_room(choice.cases)
+      tag_has_room(choice.cases.size, widest_payload(choice.cases))
+    }
+    :list(item, min_size, max_size) => {
+      bit_fields_have_room(item)
+      geometric_series(item.count.value(), min_size, max_size)
+      lists_have_room(item.count.value(), bit_field_size(item), min_size, max_size)
+      tag_has_room(max_size - min_size + 1, max_size * bit_field_size(item))
+    }
+  }
+}
+
+proof fn fields_have_room(fields: [Field]) {
+  claim fields_count(fields) <= big.power(2, fields_size(fields))
+
+  if fields.size > 0 {
+    first = fields[0].shape
+    bit_fields_have_room(first)
+    fields_have_room(fields[1..])
+    product_has_room(
+      first.count.value(),
+      bit_field_size(first),
+      fields_count(fields[1..]),
+      fields_size(fields[1..]),
+    )
+  }
+}
+
+// No case has more values than the widest one has patterns.
+proof fn cases_have_room(cases: [Case]) {
+  claim cases_count(cases) <= cases.size * big.power(2, widest_payload(cases))
+
+  if cases.size > 0 {
+    others = cases[..cases.size - 1]
+    cases_have_room(others)
+    big.power_of_two_is_monotonic(widest_payload(others), widest_payload(cases))
+    mul_monotonic(
+      big.power(2, widest_payload(others)),
+      big.power(2, widest_payload(cases)),
+      others.size,
+    )
+    if cases[cases.size - 1].payload is some(payload) {
+      bit_fields_have_room(payload)
+      big.power_of_two_is_monotonic(bit_field_size(payload), widest_payload(cases))
+    }
+  }
+}
+
+// No size of list has more values than the longest has patterns.
+proof fn lists_have_room(radix: Int, item_bits: Int, min_size: Int, max_size: Int) {
+  require 0 < radix <= big.power(2, item_bits), item_bits >= 0, min_size <= max_size, max_size >= 0
+
+  spec sizes = max_size - max(min_size, 0) + 1
+
+  claim lists_count(radix, min_size, max_size) <= sizes * big.power(2, max_size * item_bits)
+
+  if max_size > 0 {
+    lists_have_room(radix, item_bits, min_size - 1, max_size - 1)
+    big.exponents_add(2, item_bits, (max_size - 1) * item_bits)
+    mul_monotonic(radix, big.power(2, item_bits), lists_count(radix, min_size - 1, max_size - 1))
+    mul_monotonic(
+      lists_count(radix, min_size - 1, max_size - 1),
+      (max_size - max(min_size - 1, 0)) * big.power(2, (max_size - 1) * item_bits),
+      big.power(2, item_bits),
+    )
+  }
+}
+
+// A tag or a length, followed by `bits` that its alternatives share.
+proof fn tag_has_room(tags: Int, bits: Int) {
+  require tags > 0, bits >= 0
+
+  claim tags * big.power(2, bits) <= big.power(2, big.bit_size(tags - 1) + bits)
+
+  big.bit_size_upper_bound(tags - 1)
+  product_has_room(tags, big.bit_size(tags - 1), big.power(2, bits), bits)
+}
+
+proof fn product_has_room(a: Int, a_bits: Int, b: Int, b_bits: Int) {
+  require 0 <= a <= big.power(2, a_bits), 0 <= b <= big.power(2, b_bits), a_bits >= 0, b_bits >= 0
+
+  claim a * b <= big.power(2, a_bits + b_bits)
+
+  big.exponents_add(2, a_bits, b_bits)
+  mul_monotonic(a, big.power(2, a_bits), b)
+  mul_monotonic(b, big.power(2, b_bits), big.power(2, a_bits))
+}
