@@ -109,7 +109,6 @@ pub fn a_name_replaces_its_field(fields: [Field], values: [Value], at: Size, par
   proof radix.whole_stays_in_range(place, value, place.change(value, part))
   changed = shape.unpack(replaced)
   proof radix.only_the_part_changes(place, value, changed, place.change(value, part))
-  proof radix.digit_is_the_part(place, changed)
   proof if place.part_of(changed) is some(found) {
     radix.number_is_unique(place.shape, found, part)
   }

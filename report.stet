@@ -33,7 +33,6 @@ pub fn Shape.report(self) -> Report {
 pub fn Shape.bit_field_bits(self) -> Int {
   claim result == bit_field_size(self)
 
-  proof big.bit_size_from_bounds(@count.value() - 1, @bits())
   match @kind {
     :range(_, _) | :flag => @bits()
     :optional(inner) => 1 + inner.bit_field_bits()
@@ -58,7 +57,6 @@ fn bits_to_hold(largest: Size) -> Int {
 
   bits = largest.bit_width()
   proof big.power_of_two_is_shift(bits)
-  proof if bits > 0 { big.power_of_two_is_shift(bits - 1) }
   proof big.bit_size_from_bounds(largest, bits)
   bits
 }

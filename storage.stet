@@ -68,7 +68,6 @@ pub fn Shape.to_bytes(self, number: Number) -> List<u8> fails TooLarge {
   bytes.reverse()
   bytes.grow_to(size, 0)
   proof leading_zeros_add_nothing(bytes.reversed(), size - shortest.size)
-  prove bytes.reversed()[size - shortest.size..] == shortest
   bytes
 }
 

@@ -8,9 +8,6 @@ proof fn packing_never_loses(shape: Shape, bits: Int) {
   claim bits <= bit_field_size(shape)
 
   bit_fields_have_room(shape)
-  if bits > bit_field_size(shape) {
-    big.power_of_two_is_monotonic(bit_field_size(shape), bits - 1)
-  }
 }
 
 proof fn bit_fields_have_room(shape: Shape) {
@@ -58,11 +55,6 @@ proof fn cases_have_room(cases: [Case]) {
     others = cases[..cases.size - 1]
     cases_have_room(others)
     big.power_of_two_is_monotonic(widest_payload(others), widest_payload(cases))
-    mul_monotonic(
-      big.power(2, widest_payload(others)),
-      big.power(2, widest_payload(cases)),
-      others.size,
-    )
     if cases[cases.size - 1].payload is some(payload) {
       bit_fields_have_room(payload)
       big.power_of_two_is_monotonic(bit_field_size(payload), widest_payload(cases))
@@ -81,12 +73,6 @@ proof fn lists_have_room(radix: Int, item_bits: Int, min_size: Int, max_size: In
   if max_size > 0 {
     lists_have_room(radix, item_bits, min_size - 1, max_size - 1)
     big.exponents_add(2, item_bits, (max_size - 1) * item_bits)
-    mul_monotonic(radix, big.power(2, item_bits), lists_count(radix, min_size - 1, max_size - 1))
-    mul_monotonic(
-      lists_count(radix, min_size - 1, max_size - 1),
-      (max_size - max(min_size - 1, 0)) * big.power(2, (max_size - 1) * item_bits),
-      big.power(2, item_bits),
-    )
   }
 }
 
@@ -97,7 +83,6 @@ proof fn tag_has_room(tags: Int, bits: Int) {
   claim tags * big.power(2, bits) <= big.power(2, big.bit_size(tags - 1) + bits)
 
   big.bit_size_upper_bound(tags - 1)
-  product_has_room(tags, big.bit_size(tags - 1), big.power(2, bits), bits)
 }
 
 proof fn product_has_room(a: Int, a_bits: Int, b: Int, b_bits: Int) {
@@ -106,6 +91,4 @@ proof fn product_has_room(a: Int, a_bits: Int, b: Int, b_bits: Int) {
   claim a * b <= big.power(2, a_bits + b_bits)
 
   big.exponents_add(2, a_bits, b_bits)
-  mul_monotonic(a, big.power(2, a_bits), b)
-  mul_monotonic(b, big.power(2, b_bits), big.power(2, a_bits))
 }

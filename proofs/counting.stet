@@ -41,8 +41,5 @@ proof fn leading_zeros_add_nothing(bytes: [u8], zeros: Int) {
 
   claim big_endian(bytes) == big_endian(bytes[zeros..])
 
-  if zeros > 0 {
-    big.bit_size_from_first_byte(bytes)
-    leading_zeros_add_nothing(bytes[1..], zeros - 1)
-  }
+  if zeros > 0 { leading_zeros_add_nothing(bytes[1..], zeros - 1) }
 }
