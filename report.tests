@@ -129,11 +129,15 @@ test "a shape with no parts has just its total" {
     """
 }
 
-test "a long count is cut and not rounded, and large sizes have commas" {
+test "a long count is cut and not rounded, and a large size is printed in full" {
   expect short_count(Number(9_999_999_999_999)) == "9.99e12"
-  expect "{list(range(1, 5), 1000, 1000).report()}".ends_with(
-    "Packed, it takes 2,322 bits. As bit fields, it takes 3,000."
-  )
+  expect "{list(range(1, 5), 1000, 1000).report()}" == """
+    part   shape           values     bits  as bit fields
+    []     1 to 5               5     2.32              3
+    total  list of 1000  9.33e698  2321.93           3000
+
+    Packed, it takes 2,322 bits. As bit fields, it takes 3,000.
+    """
 }
 
 test "packing never loses to bit fields, and the fields' bits add up" (seed: u64) {

@@ -43,6 +43,12 @@ test "a description with no values, or with a repeated name, is refused" {
   expect record([field("a", flag()), field("a", flag())]) fails :repeated_name("a")
 }
 
+test "a refusal gives the name that was repeated" {
+  names: List<Str> = ["a", "b", "c", "b", "d"]
+  expect labels(names) fails :repeated_name("b")
+  expect record(names.map(name => field(name, flag()))) fails :repeated_name("b")
+}
+
 test "a refused description says why" {
   expect "{BadShape.reversed_bounds(2, 1)}" == "the lower bound 2 is above the upper bound 1"
   expect "{BadShape.no_cases}" == "a choice needs at least one case"

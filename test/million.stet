@@ -6,7 +6,7 @@ import random
 
 const size = 1_000_000
 
-type WrongAnswer { call: Text }
+data WrongAnswer { call: Text }
 
 fn check(call: Str, is_right: Bool) {
   if not is_right { fail WrongAnswer { call } }

@@ -1,6 +1,6 @@
 #!/bin/sh
 # Runs README.md's example in a new project that has added the package, as a user would. Code in
-# this folder can see things that theirs can't, so the other tests would miss a lost `pub`.
+# this folder may do things that theirs can't, such as print a type that isn't `Shown`.
 set -eu
 package=$(pwd)
 project=$(mktemp -d)
