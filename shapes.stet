@@ -81,6 +81,8 @@ pub fn optional(take inner: Shape) -> Shape {
 }
 
 pub fn field(name: Str, take shape: Shape) -> Field {
+  claim terminates
+  claim never panics
   claim result.name == name and identical(result.shape, old shape)
 
   Field { name, shape }
@@ -112,6 +114,8 @@ pub fn record(take fields: List<Field>) -> Shape fails BadShape {
 
 // A case that carries a value.
 pub fn case(name: Str, take payload: Shape) -> Case {
+  claim terminates
+  claim never panics
   claim result.name == name and identical(result.payload, some(old payload))
 
   Case { name, payload }
@@ -136,6 +140,7 @@ pub fn choice(take cases: List<Case>) -> Shape fails BadShape {
     }
   }
 
+  // The cases stay in the order given, since their numbers follow it.
   claim if succeeds {
     result.kind is :choice(own) and identical(own.cases, old cases)
   }
