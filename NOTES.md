@@ -24,5 +24,6 @@
 - Any text can be a name. Paths in errors and reports are for people, and are never parsed.
 - If several parts of a record or a list don't fit, the `Mismatch` names the last of them.
 - A `Mismatch` from `replace` gives its path from the replaced part, and not from the whole value.
-- If a call has several faults, `WrongLength` comes before `TooLarge`, then `Missing`, then `Mismatch`.
+- If a call has several faults, it fails with the first of `WrongLength`, `TooLarge`, `Missing` and
+  `Mismatch` that applies.
 - A report cuts a count of a trillion or more to its first three digits, as in 1.84e19.

@@ -92,19 +92,37 @@ program, limit their sizes and depth first.
 ## What's proved
 These hold for every shape, in each call that returns or fails. The laws about several calls are in
 proved.stet. They rely on the claims of Stet's `big` package.
+- Each way of describing a shape, including `labels`, gives just the values in the first table, and
+  refuses only what's listed under it. Fields and cases keep their names and their order.
 - `pack` accepts exactly the values that the shape describes. Each gets a number below the count,
   and unpacking that gives the value back, so no two share a number.
 - Every number below the count unpacks to a valid value, which packs to the same number. Any other
   number is refused.
 - The packed size is the fewest bits that can hold the count.
 - A number that's written as words or bytes takes the fewest that hold those bits, and reads back
-  unchanged.
+  unchanged. Reading fails with `WrongLength` if there are more or fewer, and otherwise only with
+  `TooLarge`, for a number that isn't below the count.
+- `shape.field(name)` succeeds just when the shape is a record with that field. Its place reads and
+  replaces the field that was given that name, and no other.
 - `get` returns the part that the unpacked value has there, or none if it has no such part.
 - `replace` accepts any valid part in place of one that's there. The result has the new part, and
-  all the others are unchanged.
-- `pack`, `unpack`, `get` and `replace` always end, and don't panic, given enough memory and stack.
+  all the others are unchanged. It refuses anything else, with `TooLarge`, `Missing` or `Mismatch`.
+- A report's packed size is the shape's, and is never more than its total as bit fields.
+- Describing a shape, finding a part's place, `pack`, `unpack`, `get`, `replace` and the four calls
+  that write and read words and bytes always end, and don't panic, given enough memory and stack.
 
-The report, the wording of errors and the shorthands `labels` and `shape.field` are only tested. The
-order of the numbers is proved against a formula in packing.stet. That this is the order in the
-table above is tested, with a model that lists every value of small shapes, and counts them for
-large ones.
+Two things are proved only against a formula, and it's tested that the formula says what this page
+does. The tests use a plain model (model.tests) on generated shapes.
+- **The order of the numbers** (packing.stet). The model lists every value of a small shape, and
+  counts them for a large one. That `labels` numbers its names as they're listed is proved outright.
+- **The size as bit fields** (report.stet). The model works out how many bits each value would fill,
+  and takes the most.
+
+These are only tested:
+- A report's rows, which are compared with the model's, and the table that it prints. Making or
+  printing a report isn't proved to end or to be free of panics, and it checks its sums for overflow
+  at run time.
+- What an error holds and says, such as a `Mismatch`'s path or which `BadShape` it is, and how a
+  `Value` or a `Number` prints.
+
+`stet test --scripts` also runs the example above in a new project, and a list of a million items.
