@@ -108,6 +108,17 @@ test "a large shape's size as bit fields is what its longest value fills" (seed:
   expect model.build(plan).bit_field_bits() == model.written_bits(plan, model.longest_value(plan))
 }
 
+test "a route of up to twenty moves has its size as bit fields" {
+  var route = labels(["stop"])
+  for _ in 0..20 {
+    moves = ["north", "south", "east", "west"].map(name => case(name, route))
+    route = choice([label("stop")] + moves)
+  }
+
+  expect route.bits() == 41
+  expect route.bit_field_bits() == 20 * 3
+}
+
 test "a count beyond a float's range still has its exact bits" {
   report = list(range(1, 5), 1000, 1000).report()
   expect report.whole.exact_bits.to_fixed(6) == "2321.928095"
