@@ -1,3 +1,6 @@
+import random
+import ./model { Plan }
+
 fn count_text(shape: Shape) -> Text { "{shape.count}" }
 
 test "three fields of five values take seven bits together, and nine apart" {
@@ -53,4 +56,74 @@ test "a refused description says why" {
   expect "{BadShape.reversed_bounds(2, 1)}" == "the lower bound 2 is above the upper bound 1"
   expect "{BadShape.no_cases}" == "a choice needs at least one case"
   expect "{BadShape.repeated_name("a")}" == `the name "a" is used twice`
+}
+
+// The ways for one shape to hold another.
+type Holder = bare | optional | record | list
+
+fn Holder.shape(self, inner: Shape) -> Shape {
+  match self {
+    :bare => inner
+    :optional => optional(inner)
+    :record => record([field("before", range(1, 5)), field("held", inner)])
+    :list => list(inner, 0, 1)
+  }
+}
+
+fn Holder.plan(self, inner: Plan) -> Plan {
+  match self {
+    :bare => inner
+    :optional => :optional(inner)
+    :record => :record([:range(1, 5), inner])
+    :list => :list(inner, 0, 1)
+  }
+}
+
+fn Holder.value(self, inner: Value) -> Value {
+  match self {
+    :bare => inner
+    :optional => :present(inner)
+    :record => :record([:int(3), inner])
+    :list => :list([inner])
+  }
+}
+
+fn Holder.enter(self, outer: Place) -> Place {
+  match self {
+    :bare => outer
+    :optional => outer.inner()
+    :record => outer.field("held")
+    :list => outer.item(0)
+  }
+}
+
+// Each level is a choice whose cases all hold the level below, so there are at least 2^64 paths
+// through the shape, and a call that follows them all never ends. `report` is left out, since it
+// has a row for each path.
+test "every call is quick and right when each level reuses the one below" (seed: u64) {
+  var rng = random.new(seed), shape = flag(), bit_field_bits = 1, way_out = List<Holder>()
+  for _ in 0..64 {
+    holders = List.filled_by(2 + rng.below(3), _ => Holder.all[rng.below(Holder.all.size)])
+    shape = choice(List.filled_by(holders.size, at => case("{at}", holders[at].shape(shape))))
+    way_out.push(holders[0])
+
+    // The model does follow every path, so it gets a row of flags in place of the level below.
+    below = Plan.list(:flag, bit_field_bits, bit_field_bits)
+    plan = Plan.choice(holders.map(holder => some(holder.plan(below))))
+    bit_field_bits = model.written_bits(plan, model.longest_value(plan))
+  }
+
+  expect shape.bit_field_bits() == bit_field_bits
+
+  var unset = Value.flag(false), set = Value.flag(true), place = shape.place()
+  for holder in way_out {
+    (unset, set) = (:case("0", holder.value(unset)), :case("0", holder.value(set)))
+  }
+
+  for holder in reverse way_out { place = holder.enter(place.case("0")) }
+  number = shape.pack(unset)
+  expect shape.from_words(shape.to_words(number)) == number
+  expect shape.from_bytes(shape.to_bytes(number)) == number
+  expect place.get(number) == :flag(false)
+  expect shape.unpack(place.replace(number, :flag(true))) == set
 }
