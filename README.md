@@ -57,6 +57,7 @@ shape and pack them with the new one.
 | Call | What it does |
 |-|-|
 | `shape.count`, `shape.bits()` | How many values there are, and the packed size |
+| `shape.bit_field_bits()` | The size as ordinary bit fields, which is a report's total |
 | `shape.pack(value)` | Returns the value's `Number`, or fails with a `Mismatch` that says where it doesn't fit |
 | `shape.unpack(number)` | Returns the value |
 | `shape.to_words(number)`, `shape.to_bytes(number)` | Writes `shape.word_count()` u64s or `shape.byte_count()` bytes, lowest first |
@@ -120,8 +121,8 @@ does. The tests use a plain model (model.tests) on generated shapes.
 
 These are only tested:
 - A report's rows, which are compared with the model's, and the table that it prints. Making or
-  printing a report isn't proved to end or to be free of panics, and it checks its sums for overflow
-  at run time.
+  printing a report isn't proved to end or to be free of panics. That a size as bit fields fits in
+  an Int is checked at run time.
 - What an error holds and says, such as a `Mismatch`'s path or which `BadShape` it is, and how a
   `Value` or a `Number` prints.
 

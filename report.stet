@@ -33,32 +33,7 @@ pub fn Shape.report(self) -> Report {
 pub fn Shape.bit_field_bits(self) -> Int {
   claim result == bit_field_size(self)
 
-  match @kind {
-    :range(_, _) | :flag => @bits()
-    :optional(inner) => 1 + inner.bit_field_bits()
-    :record(fields) => fields.sum(field => field.shape.bit_field_bits())
-    :choice(choice) => {
-      var widest = 0
-      for at, case in choice.cases {
-        invariant widest == widest_payload(choice.cases[..at])
-
-        if case.payload is some(payload) { widest = max(widest, payload.bit_field_bits()) }
-      }
-
-      bits_to_hold(choice.cases.size - 1) + widest
-    }
-    :list(item, min_size, max_size) =>
-      bits_to_hold(max_size - min_size) + max_size * item.bit_field_bits()
-  }
-}
-
-fn bits_to_hold(largest: Size) -> Int {
-  claim result == big.bit_size(largest)
-
-  bits = largest.bit_width()
-  proof big.power_of_two_is_shift(bits)
-  proof big.bit_size_from_bounds(largest, bits)
-  bits
+  Int(@unpacked_bits.to_u64() else panic("a shape that fits in memory takes fewer than 2^63 bits"))
 }
 
 fn Shape.row(self, path: Str) -> ReportRow {

@@ -3,8 +3,12 @@ part of radix
 
 // Describes a set of values. `count` is how many there are, and they're numbered from 0. A copy
 // shares its parts with the original, so one shape can be used in many others.
-pub type Shape { kind: Frozen<Kind>, pub readonly count: Number }
+//
+// A small shape can therefore have trillions of paths through it. So it keeps its count and its
+// size as bit fields, `unpacked_bits`, and each is worked out just once, from those of its parts.
+pub type Shape { kind: Frozen<Kind>, pub readonly count: Number, unpacked_bits: Number }
   claim @count.value() == count_of(@kind) and @count.value() > 0
+  claim @unpacked_bits.value() == bit_field_size(self)
 
 type Kind =
   | range(Int, Int)
@@ -54,7 +58,9 @@ pub fn range(low: Int, high: Int) -> Shape fails BadShape {
   }
 
   if low > high { fail :reversed_bounds(low, high) }
-  Shape { kind: Frozen.of(:range(low, high)), count: Number(u64(i128(high) - low)).plus(Number(1)) }
+  last = u64(i128(high) - low)
+  count = Number(last).plus(Number(1))
+  Shape { kind: Frozen.of(:range(low, high)), count, unpacked_bits: bits_to_hold(last) }
 }
 
 // False or true.
@@ -64,7 +70,7 @@ pub fn flag() -> Shape {
   claim result.count.value() == 2
   claim every value: Value { result.fits(value) == (value is :flag(_)) }
 
-  Shape { kind: Frozen.of(:flag), count: Number(2) }
+  Shape { kind: Frozen.of(:flag), count: Number(2), unpacked_bits: Number(1) }
 }
 
 // Either nothing, or a value of `inner`.
@@ -77,7 +83,8 @@ pub fn optional(take inner: Shape) -> Shape {
   }
 
   count = inner.count.plus(Number(1))
-  Shape { kind: Frozen.of(:optional(inner)), count }
+  unpacked_bits = inner.unpacked_bits.plus(Number(1))
+  Shape { kind: Frozen.of(:optional(inner)), count, unpacked_bits }
 }
 
 pub fn field(name: Str, take shape: Shape) -> Field {
@@ -109,7 +116,8 @@ pub fn record(take fields: List<Field>) -> Shape fails BadShape {
   }
 
   count = count_fields(fields)
-  Shape { kind: Frozen.of(:record(fields)), count }
+  unpacked_bits = fields_bits(fields)
+  Shape { kind: Frozen.of(:record(fields)), count, unpacked_bits }
 }
 
 // A case that carries a value.
@@ -157,7 +165,8 @@ pub fn choice(take cases: List<Case>) -> Shape fails BadShape {
     count = count.plus(case.payload?.count else Number(1))
   }
 
-  Shape { kind: Frozen.of(:choice(Choice { cases, starts, positions })), count }
+  unpacked_bits = bits_to_hold(u64(cases.size - 1)).plus(payload_bits(cases))
+  Shape { kind: Frozen.of(:choice(Choice { cases, starts, positions })), count, unpacked_bits }
 }
 
 // One of several names.
@@ -201,7 +210,9 @@ pub fn list(take item: Shape, min_size: Size, max_size: Size) -> Shape fails Bad
   if min_size > max_size { fail :reversed_bounds(min_size, max_size) }
   proof geometric_series(item.count.value(), min_size, max_size)
   count = count_lists(item.count, min_size, max_size)
-  Shape { kind: Frozen.of(:list(item, min_size, max_size)), count }
+  length_bits = bits_to_hold(u64(max_size - min_size))
+  unpacked_bits = length_bits.plus(Number(u64(max_size)).times(item.unpacked_bits))
+  Shape { kind: Frozen.of(:list(item, min_size, max_size)), count, unpacked_bits }
 }
 
 // The packed size, which is the fewest bits that can hold every number below the count.
@@ -230,6 +241,40 @@ fn count_lists(radix: Number, min_size: Size, max_size: Size) -> Number {
   if radix.to_u64() == 1 { return Number(u64(max_size - min_size + 1)) }
   span = radix.times(radix.pow(max_size)).minus(radix.pow(min_size))
   span.div_rem(radix.minus(Number(1))).0
+}
+
+fn bits_to_hold(largest: u64) -> Number {
+  claim result.value() == big.bit_size(largest)
+
+  bits = largest.bit_width()
+  proof big.power_of_two_is_shift(bits)
+  proof big.bit_size_from_bounds(largest, bits)
+  Number(u64(bits))
+}
+
+// As bit fields, a record's fields lie side by side.
+fn fields_bits(fields: [Field]) -> Number {
+  claim result.value() == fields_size(fields)
+
+  var sum = Number(0)
+  for field in fields { sum = sum.plus(field.shape.unpacked_bits) }
+  sum
+}
+
+// As bit fields, a choice's payloads share their room.
+fn payload_bits(cases: [Case]) -> Number {
+  claim result.value() == widest_payload(cases)
+
+  var widest = Number(0)
+  for at, case in cases {
+    invariant widest.value() == widest_payload(cases[..at])
+
+    if case.payload is some(payload) and widest.is_below(payload.unpacked_bits) {
+      widest = payload.unpacked_bits
+    }
+  }
+
+  widest
 }
 
 // The claims above are written in terms of these definitions, which are never compiled.
