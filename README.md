@@ -111,6 +111,8 @@ proved.stet. They rely on the claims of Stet's `big` package.
 - A report's packed size is the shape's, and is never more than its total as bit fields.
 - Describing a shape, finding a part's place, `pack`, `unpack`, `get`, `replace` and the four calls
   that write and read words and bytes always end, and don't panic, given enough memory and stack.
+  So do making and printing a report, but for one check at run time, that a size as bit fields is
+  below 2^63. Nothing is proved about how long a call takes.
 
 Two things are proved only against a formula, and it's tested that the formula says what this page
 does. The tests use a plain model (model.tests) on generated shapes.
@@ -120,9 +122,7 @@ does. The tests use a plain model (model.tests) on generated shapes.
   and takes the most.
 
 These are only tested:
-- A report's rows, which are compared with the model's, and the table that it prints. Making or
-  printing a report isn't proved to end or to be free of panics. That a size as bit fields fits in
-  an Int is checked at run time.
+- A report's rows, which are compared with the model's, and the table that it prints.
 - What an error holds and says, such as a `Mismatch`'s path or which `BadShape` it is, and how a
   `Value` or a `Number` prints.
 

@@ -16,6 +16,8 @@ pub data ReportRow {
 }
 
 pub fn Shape.report(self) -> Report {
+  claim terminates
+  claim never panics except ["deep recursion", Shape.bit_field_bits]
   claim result.bits == @bits() and result.whole.bit_field_bits == bit_field_size(self)
   claim result.whole.count.value() == @count.value()
 
@@ -84,6 +86,9 @@ fn Shape.description(self) -> Text {
 
 pub Report is Shown {
   fn text(self) -> Text {
+    claim terminates
+    claim never panics except ["deep recursion"]
+
     var cells: List<List<Text>> = [["part", "shape", "values", "bits", "as bit fields"]]
     for row in @parts { cells.push(row.cells(row.path)) }
     cells.push(@whole.cells("total"))
