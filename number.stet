@@ -131,7 +131,6 @@ internal fn Number.bits_to_count(self) -> Size {
 internal fn Number.log2(self) -> F64 {
   nat = @to_nat()
   dropped = max(nat.bit_length() - 64, 0)
-  proof big.bit_size_upper_bound(nat.value())
   proof big.exponents_add(2, dropped, 64)
   top = nat.shr(dropped).to_u64() else panic("64 bits fit in a word")
   F64(top).log2() + F64(dropped)

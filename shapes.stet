@@ -266,9 +266,7 @@ fn payload_bits(cases: [Case]) -> Number {
   claim result.value() == widest_payload(cases)
 
   var widest = Number(0)
-  for at, case in cases {
-    invariant widest.value() == widest_payload(cases[..at])
-
+  for case in cases {
     if case.payload is some(payload) and widest.is_below(payload.unpacked_bits) {
       widest = payload.unpacked_bits
     }

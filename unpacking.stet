@@ -77,6 +77,7 @@ fn unpack_items(item: Shape, min_size: Size, max_size: Size, number: Number) -> 
   var values = List<Value>(), digits = Digits(number)
   values.reserve(min_size)
   while values.size < min_size or not digits.is_zero() {
+    // The loop never tests `max_size`, since the digits run out before the list can pass it.
     invariant values.size <= max_size and every i in 0..values.size { item.fits(values[i]) }
     invariant digits.value()
       < lists_count(item.count.value(), min_size - values.size, max_size - values.size)
