@@ -1,11 +1,16 @@
 # Notes
 
 ## Open questions about the spec
+- **Should a report list a reused shape's parts every time?** It does, since each is a field that
+  contributes. But recursive data then has far more rows than bits: a route of up to 12 moves, each
+  in one of four directions, takes 25 bits and has 22 million rows (3 GB), and a few more moves
+  exhaust memory. The alternatives are to list those parts once, or to stop at a given depth.
 - **Which number does a value get?** SPEC.md asks only that it has exactly one. We made the first
   field the lowest digit, as README.md describes. Users will store these numbers, so treat that
   order as a file format.
-- **What's a short list?** SPEC.md gives no limit, so the package has none. A list of a million
-  small items takes seconds, and a maximum in the billions can exhaust memory as it's described.
+- **What's a short list?** SPEC.md gives no limit, so the package has none. A million items of five
+  values each unpack in 4 seconds, and a million bytes in about a minute. A maximum in the billions
+  can exhaust memory as it's described. The alternative is to refuse a shape above some size.
 - **What does replacing a missing part do,** such as an item past a list's end? It fails, since
   making room for it would change more than that one field.
 

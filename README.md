@@ -47,7 +47,8 @@ A `Shape` describes a set of `Value`s. Shapes nest freely, and bounds include bo
 | `labels([name, …])` | `:label(name)` | As listed |
 | `list(item, min_size, max_size)` | `:list([value, …])` | Shortest first, and then the first item changes fastest |
 
-Reversed bounds, a choice with no cases and a repeated name fail with `BadShape`.
+Reversed bounds, a choice with no cases and a repeated name fail with `BadShape`. A list's sizes
+have the type `Size`, so passing a negative Int panics.
 
 A value's number is its position in that order, from 0. **A number doesn't say which shape it's
 for.** If you change a shape, stored numbers may read as other values, so unpack them with the old
@@ -89,6 +90,10 @@ These are from bench/main.stet, on one core, with five values for each field.
 The package sets no limits. For a very wide shape, the time grows with the square of its size, and
 a list's count is worked out in full when it's described. So if shapes come from outside your
 program, limit their sizes and depth first.
+
+A report has a row for each path through the shape. If each level reuses the one below in several
+cases, as recursive data does, the rows multiply and can exhaust memory, even when the packed size
+is small. `bits()` and `bit_field_bits()` give the two totals at once for any shape.
 
 ## What's proved
 These hold for every shape, in each call that returns or fails. The laws about several calls are in
