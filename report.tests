@@ -108,15 +108,31 @@ test "a large shape's size as bit fields is what its longest value fills" (seed:
   expect model.build(plan).bit_field_bits() == model.written_bits(plan, model.longest_value(plan))
 }
 
-test "a route of up to twenty moves has its size as bit fields" {
-  var route = labels(["stop"])
-  for _ in 0..20 {
-    moves = ["north", "south", "east", "west"].map(name => case(name, route))
-    route = choice([label("stop")] + moves)
+fn route(max_moves: Int) -> Shape {
+  var shape = labels(["stop"])
+  for _ in 0..max_moves {
+    moves = ["north", "east", "south", "west"].map(name => case(name, shape))
+    shape = choice([label("stop")] + moves)
   }
 
-  expect route.bits() == 41
-  expect route.bit_field_bits() == 20 * 3
+  shape
+}
+
+test "a route of up to twenty moves has its size as bit fields" {
+  expect route(20).bits() == 41
+  expect route(20).bit_field_bits() == 20 * 3
+}
+
+test "a route of up to twelve moves has a report of its outer six levels" {
+  report = route(12).report()
+  expect report.parts.size == 5460
+  expect report.parts[0].cells(report.parts[0].path)
+    == ["north", "choice of 5", "5,592,405", "22.42", "33"]
+  expect report.whole.count == Number(22_369_621)
+  expect "{report}".lines().last_items(2) == [
+    "Packed, it takes 25 bits. As bit fields, it takes 36.",
+    "Parts more than 6 levels deep aren't listed.",
+  ]
 }
 
 test "a count beyond a float's range still has its exact bits" {
