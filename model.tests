@@ -325,6 +325,29 @@ pub fn all_parts(plan: Plan) -> List<(List<Turn>, Plan)> {
   parts
 }
 
+// The parts that have rows in a full report. What an optional part holds shares that part's row.
+pub fn parts_with_rows(plan: Plan) -> List<(List<Turn>, Plan)> {
+  all_parts(plan).filter(((path, _)) => path.last() != Turn.inner)
+}
+
+pub fn level_of(path: [Turn]) -> Int { path.count(turn => turn != Turn.inner) }
+
+// Those that a report lists. It drops the deepest level until the rest fit, or only level 1 is
+// left.
+pub fn listed_parts(plan: Plan) -> List<(List<Turn>, Plan)> {
+  var parts = parts_with_rows(plan)
+  while parts.size > 10_000 and deepest_level(parts) > 1 {
+    deepest = deepest_level(parts)
+    parts.retain(((path, _)) => level_of(path) < deepest)
+  }
+
+  parts
+}
+
+pub fn deepest_level(parts: [(List<Turn>, Plan)]) -> Int {
+  parts.map(((path, _)) => level_of(path)).max() else 0
+}
+
 fn turns_from(plan: Plan) -> List<(Turn, Plan)> {
   match plan {
     :range(_, _) | :flag => []

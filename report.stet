@@ -24,6 +24,9 @@ pub fn Shape.report(self) -> Report {
   // Packing never takes more room than bit fields do.
   claim result.bits <= result.whole.bit_field_bits
 
+  // However many paths there are through a shape, only its own parts can make a report long.
+  claim result.parts.size <= max(10_000, parts_of(@kind).size)
+
   proof packing_never_loses(self, @bits())
   var parts = List<ReportRow>()
   @add_part_rows("", edit parts)
@@ -107,6 +110,17 @@ fn short_count(count: Number) -> Text {
   if count.to_u64() is some(n) and n < 1_000_000_000_000 { return Int(n).with_commas() }
   digits = "{count}"
   "{digits[..1]}.{digits[1..3]}e{digits.size - 1}"
+}
+
+// The shapes that have rows at level 1.
+spec fn parts_of(kind: Kind) -> [Shape] {
+  match kind {
+    :range(_, _) | :flag => []
+    :optional(inner) => parts_of(inner.kind)
+    :record(fields) => fields.map(field => field.shape)
+    :choice(choice) => choice.cases.filter_map(case => case.payload)
+    :list(item, _, _) => [item]
+  }
 }
 
 // What `bit_field_bits` has to return. `big.bit_size(n)` is how many bits hold the numbers 0 to n.

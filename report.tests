@@ -73,8 +73,22 @@ test "each field, payload and item has one row, with its own figures" (seed: u64
   report = model.build(plan).report()
   expect_row(report.whole, [], plan)
 
-  // What an optional part holds shares that part's row.
-  parts = model.all_parts(plan).filter(((path, _)) => path.last() != Turn.inner)
+  parts = model.parts_with_rows(plan)
+  expect report.parts.size == parts.size
+  for at, (path, part) in parts { expect_row(report.parts[at], path, part) }
+}
+
+// Empty records pad level 1, so that a drawn level ends at the limit, or one row to either side.
+test "a report lists as many whole levels as fit in 10,000 rows" (seed: u64) {
+  var rng = random.new(seed)
+  drawn = List.filled_by(2, _ => model.large_plan(edit rng))
+  level = 1 + rng.below(4)
+  rows = model.parts_with_rows(:record(drawn)).count(((path, _)) => model.level_of(path) <= level)
+  plan = Plan.record(drawn + List.filled(10_000 - rows + rng.below(3) - 1, Plan.record([])))
+
+  report = model.build(plan).report()
+  expect_row(report.whole, [], plan)
+  parts = model.listed_parts(plan)
   expect report.parts.size == parts.size
   for at, (path, part) in parts { expect_row(report.parts[at], path, part) }
 }

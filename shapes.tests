@@ -98,8 +98,7 @@ fn Holder.enter(self, outer: Place) -> Place {
 }
 
 // Each level is a choice whose cases all hold the level below, so there are at least 2^64 paths
-// through the shape, and a call that follows them all never ends. `report` is left out, since it
-// has a row for each path.
+// through the shape, and a call that follows them all never ends.
 test "every call is quick and right when each level reuses the one below" (seed: u64) {
   var rng = random.new(seed), shape = flag(), bit_field_bits = 1, way_out = List<Holder>()
   for _ in 0..64 {
@@ -114,6 +113,9 @@ test "every call is quick and right when each level reuses the one below" (seed:
   }
 
   expect shape.bit_field_bits() == bit_field_bits
+
+  report = shape.report()
+  expect report.whole.bit_field_bits == bit_field_bits and report.parts.size <= 10_000
 
   var unset = Value.flag(false), set = Value.flag(true), place = shape.place()
   for holder in way_out {
