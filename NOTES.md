@@ -1,10 +1,6 @@
 # Notes
 
 ## Open questions about the spec
-- **Should a report list a reused shape's parts every time?** It does, since each is a field that
-  contributes. But recursive data then has far more rows than bits: a route of up to 12 moves, each
-  in one of four directions, takes 25 bits and has 22 million rows (3 GB), and a few more moves
-  exhaust memory. The alternatives are to list those parts once, or to stop at a given depth.
 - **Which number does a value get?** SPEC.md asks only that it has exactly one. We made the first
   field the lowest digit, as README.md describes. Users will store these numbers, so treat that
   order as a file format.
@@ -22,6 +18,10 @@
 4. The packed size is the fewest bits that can hold the count.
 5. Reading one field from the number gives what unpacking the whole value would.
 6. Replacing one field changes that field, and leaves all the others as they were.
+7. Any shape that can be described has a report, in time and memory that don't grow with the rows
+   that it leaves out.
+8. A report says that parts were left out exactly when some were, and every row that it lists is as
+   it would be in the full report.
 
 ## Other rules
 - A range's bounds are Ints, so the widest range has 2^64 values.
@@ -32,3 +32,6 @@
 - If a call has several faults, it fails with the first of `WrongLength`, `TooLarge`, `Missing` and
   `Mismatch` that applies.
 - A report cuts a count of a trillion or more to its first three digits, as in 1.84e19.
+- A label has no row, so it never makes a level or counts as left out. A report with no rows has 0
+  levels.
+- A report's last line writes its number of levels with commas, as in "10,000 levels".

@@ -77,6 +77,19 @@ In a report, "bits" is the base-2 logarithm of a part's count, so a record's is 
 fields'. "As bit fields" rounds each range, flag, tag and list length up to whole bits. There, a
 choice's cases share their room, and a list has room for its longest size.
 
+### What a report lists
+Each field, each case that holds a value and each list's item is a part with a row. The whole
+shape's own parts are at level 1, the parts inside those are at level 2, and so on. An optional part
+adds no level. A shape that's used in several places has its parts listed in each.
+
+A report lists whole levels, from level 1 down, and as many as fit in 10,000 rows, not counting the
+total. Level 1 is always listed, however many rows it has. A row's figures, and the totals, count
+everything inside that part, listed or not.
+
+`report.levels` is how many levels are listed, and `report.has_unlisted_parts` says whether any part
+was left out. If one was, the printed report ends with a line such as
+`Parts more than 6 levels deep aren't listed.`
+
 ## Speed and size
 These are from bench/main.stet, on one core, with five values for each field.
 
@@ -87,13 +100,11 @@ These are from bench/main.stet, on one core, with five values for each field.
 | 1,000 fields, in 37 words | 9 µs | 18 µs | 0.9 µs | 1 µs |
 | A list of 100,000, in 3,629 words | 10 ms | 44 ms | 1 ms | 1 ms |
 
-The package sets no limits. For a very wide shape, the time grows with the square of its size, and
-a list's count is worked out in full when it's described. So if shapes come from outside your
-program, limit their sizes and depth first.
+The package sets no limits on a shape. For a very wide one, the time grows with the square of its
+size, and a list's count is worked out in full when it's described. So if shapes come from outside
+your program, limit their sizes and depth first.
 
-A report has a row for each path through the shape. If each level reuses the one below in several
-cases, as recursive data does, the rows multiply and can exhaust memory, even when the packed size
-is small. `bits()` and `bit_field_bits()` give the two totals at once for any shape.
+A report's time and memory don't grow with the rows that it leaves out.
 
 ## What's proved
 These hold for every shape, in each call that returns or fails. The laws about several calls are in

@@ -1,9 +1,19 @@
 // Shows a shape's packed size beside that of ordinary bit fields, and what each part contributes.
 part of radix
 
+// A report lists as many whole levels as fit in this many rows, and always lists level 1.
+const max_rows = 10_000
+
 // `bits` is the packed size. `parts` lists each field, each case that holds a value and each list's
-// item, followed by the parts inside it.
-pub data Report { bits: Size, whole: ReportRow, parts: List<ReportRow> }
+// item, followed by the parts inside it, down to level `levels`. The whole shape's own parts are at
+// level 1. `has_unlisted_parts` says whether there are any deeper than those listed.
+pub data Report {
+  bits: Size,
+  whole: ReportRow,
+  parts: List<ReportRow>,
+  levels: Size,
+  has_unlisted_parts: Bool,
+}
 
 // `exact_bits` is the base-2 logarithm of the count, so a record's is the sum of its fields'. In a
 // path, "[]" stands for any one item of a list.
@@ -28,9 +38,10 @@ pub fn Shape.report(self) -> Report {
   claim result.parts.size <= max(10_000, parts_of(@kind).size)
 
   proof packing_never_loses(self, @bits())
+  (levels, has_unlisted_parts) = @levels_to_list()
   var parts = List<ReportRow>()
-  @add_part_rows("", edit parts)
-  Report { bits: @bits(), whole: @row(""), parts }
+  @add_part_rows("", levels, edit parts)
+  Report { bits: @bits(), whole: @row(""), parts, levels, has_unlisted_parts }
 }
 
 // The size with ordinary bit fields, where each range, flag, tag and list length is rounded up to
@@ -51,28 +62,55 @@ fn Shape.row(self, path: Str) -> ReportRow {
   }
 }
 
-fn Shape.add_rows(self, path: Str, edit rows: List<ReportRow>) {
-  rows.push(@row(path))
-  @add_part_rows(path, edit rows)
+// Returns how many levels a report lists, and whether any part is deeper.
+fn Shape.levels_to_list(self) -> (Size, Bool) {
+  var level = @parts(), levels = 0, rows = 0
+  while not level.is_empty() {
+    levels += 1
+    rows += level.size
+    level = next_level(level, max(max_rows - rows, 0)) else return (levels, true)
+  }
+
+  (levels, false)
 }
 
-fn Shape.add_part_rows(self, path: Str, edit rows: List<ReportRow>) {
+// The parts one level further down, or none if there are more than `room`. It stops at the first
+// one that doesn't fit, since there may be billions.
+fn next_level(level: [Field], room: Size) -> List<Field>? {
+  var next = List<Field>()
+  for part in level {
+    next.append(part.shape.parts(limit: room - next.size + 1))
+    if next.size > room { return none }
+  }
+
+  next
+}
+
+fn Shape.add_part_rows(self, path: Str, levels: Size, edit rows: List<ReportRow>) {
+  if levels == 0 { return }
+  for part in @parts() {
+    part_path = join_paths(path, part.name)
+    rows.push(part.shape.row(part_path))
+    part.shape.add_part_rows(part_path, levels - 1, edit rows)
+  }
+}
+
+// The shape's own parts, or the first `limit` of them, each with the name that it has in a path.
+fn Shape.parts(self, limit: Size = Size.max_items()) -> List<Field> {
   match @kind {
-    :range(_, _) | :flag => {}
-    :optional(inner) => inner.add_part_rows(path, edit rows)
-    :record(fields) => {
-      for field in fields {
-        field.shape.add_rows(join_paths(path, field.name), edit rows)
-      }
-    }
+    :range(_, _) | :flag => []
+    :optional(inner) => inner.parts(limit)
+    :record(fields) => copy fields.first_items(limit)
     :choice(choice) => {
+      var parts = List<Field>()
       for case in choice.cases {
-        if case.payload is some(payload) {
-          payload.add_rows(join_paths(path, case.name), edit rows)
-        }
+        if parts.size == limit { break }
+        if case.payload is some(payload) { parts.push(field(case.name, payload)) }
       }
+
+      parts
     }
-    :list(item, _, _) => item.add_rows("{path}[]", edit rows)
+    :list(item, _, _) => if limit == 0 { [] } else { [field("[]", item)] }
   }
 }
 
@@ -97,7 +135,10 @@ pub Report is Shown {
     cells.push(@whole.cells("total"))
     lines = unicode.format_table(cells, [:left, :left, :right, :right, :right])
     packed = Int(@bits).with_noun("bit", "bits")
-    "{lines}\nPacked, it takes {packed}. As bit fields, it takes {@whole.bit_field_bits.with_commas()}."
+    unpacked = @whole.bit_field_bits.with_commas()
+    text = "{lines}\nPacked, it takes {packed}. As bit fields, it takes {unpacked}."
+    if not @has_unlisted_parts { return text }
+    "{text}\nParts more than {Int(@levels).with_noun("level")} deep aren't listed."
   }
 }
 

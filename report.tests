@@ -74,6 +74,7 @@ test "each field, payload and item has one row, with its own figures" (seed: u64
   expect_row(report.whole, [], plan)
 
   parts = model.parts_with_rows(plan)
+  expect report.levels == model.deepest_level(parts) and not report.has_unlisted_parts
   expect report.parts.size == parts.size
   for at, (path, part) in parts { expect_row(report.parts[at], path, part) }
 }
@@ -89,6 +90,8 @@ test "a report lists as many whole levels as fit in 10,000 rows" (seed: u64) {
   report = model.build(plan).report()
   expect_row(report.whole, [], plan)
   parts = model.listed_parts(plan)
+  expect report.levels == model.deepest_level(parts)
+  expect report.has_unlisted_parts == (parts.size < model.parts_with_rows(plan).size)
   expect report.parts.size == parts.size
   for at, (path, part) in parts { expect_row(report.parts[at], path, part) }
 }
@@ -137,9 +140,26 @@ test "a route of up to twenty moves has its size as bit fields" {
   expect route(20).bit_field_bits() == 20 * 3
 }
 
+// How many rows and levels a report lists, and whether it leaves any part out.
+fn extent(report: Report) -> (Int, Int, Bool) {
+  (report.parts.size, report.levels, report.has_unlisted_parts)
+}
+
+fn last_line(report: Report) -> Text { "{report}".cut_last('\n').1 else panic("it has a table") }
+
+fn record_of(size: Size, shape: Shape) -> Shape { record(fields_of(size, shape)) }
+
+fn fields_of(size: Size, shape: Shape) -> List<Field> {
+  List.filled_by(size, at => field("{at}", shape))
+}
+
+fn choice_of(size: Size, shape: Shape) -> Shape {
+  choice(List.filled_by(size, at => case("{at}", shape)))
+}
+
 test "a route of up to twelve moves has a report of its outer six levels" {
   report = route(12).report()
-  expect report.parts.size == 5460
+  expect extent(report) == (5460, 6, true)
   expect report.parts[0].cells(report.parts[0].path)
     == ["north", "choice of 5", "5,592,405", "22.42", "33"]
   expect report.whole.count == Number(22_369_621)
@@ -147,6 +167,58 @@ test "a route of up to twelve moves has a report of its outer six levels" {
     "Packed, it takes 25 bits. As bit fields, it takes 36.",
     "Parts more than 6 levels deep aren't listed.",
   ]
+}
+
+test "a route of up to forty moves has as many rows" {
+  report = route(40).report()
+  expect extent(report) == (5460, 6, true)
+  expect report.bits == 81 and report.whole.bit_field_bits == 120
+}
+
+// The sixth move's "stop" is a label, which has no row to leave out.
+test "a route of up to six moves is listed in full, and one of seven isn't" {
+  (six, seven) = (route(6).report(), route(7).report())
+  expect extent(six) == (5460, 6, false) and extent(seven) == (5460, 6, true)
+  expect six.parts.map(row => row.path) == seven.parts.map(row => row.path)
+  expect last_line(six) == "Packed, it takes 13 bits. As bit fields, it takes 18."
+  expect last_line(seven) == "Parts more than 6 levels deep aren't listed."
+}
+
+test "exactly 10,000 rows are listed, and one more leaves out a whole level" {
+  fields = fields_of(100, record_of(99, flag()))
+  expect extent(record(fields).report()) == (10_000, 2, false)
+
+  report = record(fields + [field("extra", flag())]).report()
+  expect extent(report) == (101, 1, true)
+  expect last_line(report) == "Parts more than 1 level deep aren't listed."
+  expect report.parts[..100].all(row => row.exact_bits.to_fixed(2) == "99.00")
+}
+
+test "level 1 is listed however many rows it has" {
+  fields = fields_of(10_001, flag())
+  expect extent(record(fields).report()) == (10_001, 1, false)
+  expect extent(record(fields + [field("extra", list(flag(), 0, 1))]).report()) == (10_002, 1, true)
+}
+
+test "an optional part adds no level, and a list's item adds one" {
+  optional_route = optional(route(12)).report()
+  expect extent(optional_route) == (5460, 6, true)
+  expect optional_route.parts == route(12).report().parts
+
+  pair = list(route(12), 2, 2).report()
+  expect extent(pair) == (5461, 7, true) and pair.parts[0].path == "[]"
+}
+
+test "a shape with no parts lists no levels, and leaves nothing out" {
+  for shape in [flag(), record([]), optional(labels(["a", "b"]))] {
+    expect extent(shape.report()) == (0, 0, false)
+  }
+}
+
+test "a level of 400 million parts is left out without being counted" {
+  for wide in [record_of(20_000, record([])), choice_of(20_000, flag())] {
+    expect extent(choice_of(20_000, wide).report()) == (20_000, 1, true)
+  }
 }
 
 test "a count beyond a float's range still has its exact bits" {
