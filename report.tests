@@ -221,6 +221,14 @@ test "a level of 400 million parts is left out without being counted" {
   }
 }
 
+test "a record inside a million optional parts has a report" {
+  var shape = record([field("on", flag())])
+  for _ in 0..1_000_000 { shape = optional(shape) }
+  report = shape.report()
+  expect extent(report) == (1, 1, false) and report.parts[0].path == "on"
+  expect report.whole.description == "optional ".repeat(1_000_000) + "record of 1"
+}
+
 test "a count beyond a float's range still has its exact bits" {
   report = list(range(1, 5), 1000, 1000).report()
   expect report.whole.exact_bits.to_fixed(6) == "2321.928095"
