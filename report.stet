@@ -27,7 +27,7 @@ pub data ReportRow {
 
 pub fn Shape.report(self) -> Report {
   claim terminates
-  claim never panics except ["deep recursion", Shape.bit_field_bits]
+  claim never panics except [Shape.bit_field_bits]
   claim result.bits == @bits() and result.whole.bit_field_bits == bit_field_size(self)
   claim result.whole.count.value() == @count.value()
 
