@@ -39,9 +39,7 @@ pub fn Shape.report(self) -> Report {
 
   proof packing_never_loses(self, @bits())
   (levels, has_unlisted_parts) = @levels_to_list()
-  var parts = List<ReportRow>()
-  @add_part_rows("", levels, edit parts)
-  Report { bits: @bits(), whole: @row(""), parts, levels, has_unlisted_parts }
+  Report { bits: @bits(), whole: @row(""), parts: @part_rows(levels), levels, has_unlisted_parts }
 }
 
 // The size with ordinary bit fields, where each range, flag, tag and list length is rounded up to
@@ -52,7 +50,7 @@ pub fn Shape.bit_field_bits(self) -> Int {
   Int(@unpacked_bits.to_u64() else panic("a shape that fits in memory takes fewer than 2^63 bits"))
 }
 
-fn Shape.row(self, path: Str) -> ReportRow {
+fn Shape.row(self, take path: Text) -> ReportRow {
   ReportRow {
     path,
     description: @description(),
@@ -86,42 +84,67 @@ fn next_level(level: [Field], room: Size) -> List<Field>? {
   next
 }
 
-fn Shape.add_part_rows(self, path: Str, levels: Size, edit rows: List<ReportRow>) {
+// A part that's still to be listed, along with `levels_below` levels of the parts inside it.
+data PendingPart { path: Text, shape: Shape, levels_below: Size }
+
+fn Shape.part_rows(self, levels: Size) -> List<ReportRow> {
+  var rows = List<ReportRow>(), pending = List<PendingPart>()
+  @push_parts("", levels, edit pending)
+  while pending.pop() is some(part) {
+    part.shape.push_parts(part.path, part.levels_below, edit pending)
+    rows.push(part.shape.row(part.path))
+  }
+
+  rows
+}
+
+// The first part is pushed last, so that it's the next to be listed.
+fn Shape.push_parts(self, path: Str, levels: Size, edit pending: List<PendingPart>) {
   if levels == 0 { return }
-  for part in @parts() {
+  for part in reverse @parts() {
     part_path = join_paths(path, part.name)
-    rows.push(part.shape.row(part_path))
-    part.shape.add_part_rows(part_path, levels - 1, edit rows)
+    pending.push(PendingPart { path: part_path, shape: part.shape, levels_below: levels - 1 })
   }
 }
 
 // The shape's own parts, or the first `limit` of them, each with the name that it has in a path.
 fn Shape.parts(self, limit: Size = Size.max_items()) -> List<Field> {
-  match @kind {
-    :range(_, _) | :flag => []
-    :optional(inner) => inner.parts(limit)
-    :record(fields) => copy fields.first_items(limit)
-    :choice(choice) => {
-      var parts = List<Field>()
-      for case in choice.cases {
-        if parts.size == limit { break }
-        if case.payload is some(payload) { parts.push(field(case.name, payload)) }
-      }
-
-      parts
+  var kind = @kind
+  loop {
+    match kind {
+      :range(_, _) | :flag => return []
+      :optional(inner) => kind = inner.kind
+      :record(fields) => return copy fields.first_items(limit)
+      :choice(choice) => return payload_parts(choice.cases, limit)
+      :list(item, _, _) => return if limit == 0 { [] } else { [field("[]", item)] }
     }
-    :list(item, _, _) => if limit == 0 { [] } else { [field("[]", item)] }
   }
 }
 
+fn payload_parts(cases: [Case], limit: Size) -> List<Field> {
+  var parts = List<Field>()
+  for case in cases {
+    if parts.size == limit { break }
+    if case.payload is some(payload) { parts.push(field(case.name, payload)) }
+  }
+
+  parts
+}
+
 fn Shape.description(self) -> Text {
-  match @kind {
-    :range(low, high) => bounds_text(low, high)
-    :flag => "flag"
-    :optional(inner) => "optional {inner.description()}"
-    :record(fields) => "record of {fields.size}"
-    :choice(choice) => "choice of {choice.cases.size}"
-    :list(_, min_size, max_size) => "list of {bounds_text(min_size, max_size)}"
+  var kind = @kind, prefix = ""
+  loop {
+    match kind {
+      :range(low, high) => return prefix + bounds_text(low, high)
+      :flag => return "{prefix}flag"
+      :optional(inner) => {
+        prefix.add("optional ")
+        kind = inner.kind
+      }
+      :record(fields) => return "{prefix}record of {fields.size}"
+      :choice(choice) => return "{prefix}choice of {choice.cases.size}"
+      :list(_, min_size, max_size) => return "{prefix}list of {bounds_text(min_size, max_size)}"
+    }
   }
 }
 

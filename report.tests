@@ -229,6 +229,24 @@ test "a record inside a million optional parts has a report" {
   expect report.whole.description == "optional ".repeat(1_000_000) + "record of 1"
 }
 
+test "each kind of shape is described inside optional parts too" {
+  for shape in [range(1, 5), flag(), record([]), labels(["a"]), list(flag(), 1, 2)] {
+    expect optional(optional(shape)).description() == "optional optional {shape.description()}"
+  }
+}
+
+test "lists that nest 100,000 deep have a row at each of 10,000 levels" {
+  var shape = flag()
+  for _ in 0..100_000 { shape = list(shape, 1, 1) }
+  report = shape.report()
+  expect extent(report) == (10_000, 10_000, true)
+  expect report.parts[9999].path == "[]".repeat(10_000)
+
+  // With its rows, the table would take 200 MB.
+  expect last_line(Report { ..report, parts: [] })
+    == "Parts more than 10,000 levels deep aren't listed."
+}
+
 test "a count beyond a float's range still has its exact bits" {
   report = list(range(1, 5), 1000, 1000).report()
   expect report.whole.exact_bits.to_fixed(6) == "2321.928095"
