@@ -125,10 +125,14 @@ proved.stet. They rely on the claims of Stet's `big` package.
 - `replace` accepts any valid part in place of one that's there. The result has the new part, and
   all the others are unchanged. It refuses anything else, with `TooLarge`, `Missing` or `Mismatch`.
 - A report's packed size is the shape's, and is never more than its total as bit fields.
+- A report has as many rows as its first `levels` levels have parts, and those are the most levels
+  that fit in 10,000 rows, or just level 1. It says that parts are left out exactly when there are
+  deeper ones. What's in each row is only tested.
 - Describing a shape, finding a part's place, `pack`, `unpack`, `get`, `replace` and the four calls
   that write and read words and bytes always end, and don't panic, given enough memory and stack.
   So do making and printing a report, but for one check at run time, that a size as bit fields is
-  below 2^63. Nothing is proved about how long a call takes.
+  below 2^63. Making a report doesn't recurse, so no depth of shape runs it out of stack. Nothing is
+  proved about how long a call takes.
 
 Two things are proved only against a formula, and it's tested that the formula says what this page
 does. The tests use a plain model (model.tests) on generated shapes.
@@ -138,7 +142,10 @@ does. The tests use a plain model (model.tests) on generated shapes.
   and takes the most.
 
 These are only tested:
-- A report's rows, which are compared with the model's, and the table that it prints.
+- The order, paths and figures of a report's rows, which are compared with the model's, and the text
+  that it prints.
+- That a report is quick however many rows it leaves out, on shapes with 2^64 paths and with 400
+  million parts in one level.
 - What an error holds and says, such as a `Mismatch`'s path or which `BadShape` it is, and how a
   `Value` or a `Number` prints.
 

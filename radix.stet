@@ -5,6 +5,7 @@ pub module
 
 part shapes, values, packing, unpacking, storage, places, report
 part proofs/counting, proofs/numbering, proofs/reading, proofs/replacing, proofs/bit_fields
+part proofs/levels
 
 import big { Nat }
 import unicode

@@ -37,6 +37,20 @@ pub fn Shape.report(self) -> Report {
   // However many paths there are through a shape, only its own parts can make a report long.
   claim result.parts.size <= max(10_000, parts_of(@kind).size)
 
+  // It lists whole levels, level 1 among them, and `levels` is the deepest one that has a row.
+  spec own = parts_of(@kind)
+
+  claim result.parts.size == row_count(own, result.levels) and result.parts.size >= own.size
+  claim result.levels == 0 or row_count(own, result.levels - 1) < result.parts.size
+
+  // If it says that parts are left out, there's a next level and it doesn't fit. If not, no depth
+  // has any more rows.
+  claim if result.has_unlisted_parts {
+    row_count(own, result.levels + 1) > max(10_000, result.parts.size)
+  } else {
+    every levels: Int { row_count(own, levels) <= result.parts.size }
+  }
+
   proof packing_never_loses(self, @bits())
   (levels, has_unlisted_parts) = @levels_to_list()
   Report { bits: @bits(), whole: @row(""), parts: @part_rows(levels), levels, has_unlisted_parts }
@@ -62,8 +76,37 @@ fn Shape.row(self, take path: Text) -> ReportRow {
 
 // Returns how many levels a report lists, and whether any part is deeper.
 fn Shape.levels_to_list(self) -> (Size, Bool) {
+  spec own = parts_of(@kind)
+
+  claim own.size <= row_count(own, result.0) <= max(max_rows, own.size)
+  claim result.0 == 0 or row_count(own, result.0 - 1) < row_count(own, result.0)
+  claim if result.1 {
+    row_count(own, result.0 + 1) > max(max_rows, row_count(own, result.0))
+  } else {
+    every levels: Int { row_count(own, levels) <= row_count(own, result.0) }
+  }
+
   var level = @parts(), levels = 0, rows = 0
   while not level.is_empty() {
+    invariant 0 <= levels <= rows and rows == row_count(own, levels)
+    invariant own.size <= rows + level.size <= max(max_rows, own.size)
+    invariant levels == 0 or row_count(own, levels - 1) < rows
+    invariant every depth: Int {
+      if depth >= levels {
+        row_count(own, depth) == rows + row_count(level, depth - levels)
+      }
+    }
+
+    decreases max(max_rows, own.size) - rows
+
+    prove every depth: Int {
+      if depth > 0 {
+        row_count(level, depth) == level.size + row_count(parts_inside(level), depth - 1)
+      }
+    } by {
+      if depth > 0 { rows_by_level(level, depth) }
+    }
+
     levels += 1
     rows += level.size
     level = next_level(level, max(max_rows - rows, 0)) else return (levels, true)
@@ -75,8 +118,14 @@ fn Shape.levels_to_list(self) -> (Size, Bool) {
 // The parts one level further down, or none if there are more than `room`. It stops at the first
 // one that doesn't fit, since there may be billions.
 fn next_level(level: [Field], room: Size) -> List<Field>? {
+  proved require room <= max_rows
+  claim (result is none) == (parts_inside(level).size > room)
+  claim if result is some(next) { identical(next, parts_inside(level)) }
+
   var next = List<Field>()
-  for part in level {
+  for at, part in level {
+    invariant next.size <= room and identical(next, parts_inside(level[..at]))
+
     next.append(part.shape.parts(limit: room - next.size + 1))
     if next.size > room { return none }
   }
@@ -88,9 +137,14 @@ fn next_level(level: [Field], room: Size) -> List<Field>? {
 data PendingPart { path: Text, shape: Shape, levels_below: Size }
 
 fn Shape.part_rows(self, levels: Size) -> List<ReportRow> {
+  claim result.size == row_count(parts_of(@kind), levels)
+
   var rows = List<ReportRow>(), pending = List<PendingPart>()
   @push_parts("", levels, edit pending)
   while pending.pop() is some(part) {
+    invariant rows.size + pending_rows(pending) == row_count(parts_of(@kind), levels)
+    decreases pending_rows(pending)
+
     part.shape.push_parts(part.path, part.levels_below, edit pending)
     rows.push(part.shape.row(part.path))
   }
@@ -100,8 +154,13 @@ fn Shape.part_rows(self, levels: Size) -> List<ReportRow> {
 
 // The first part is pushed last, so that it's the next to be listed.
 fn Shape.push_parts(self, path: Str, levels: Size, edit pending: List<PendingPart>) {
+  claim pending_rows(pending) == pending_rows(old pending) + row_count(parts_of(@kind), levels)
+
   if levels == 0 { return }
-  for part in reverse @parts() {
+  parts = @parts()
+  for at, part in reverse parts {
+    invariant pending_rows(pending) == pending_rows(old pending) + row_count(parts[at..], levels)
+
     part_path = join_paths(path, part.name)
     pending.push(PendingPart { path: part_path, shape: part.shape, levels_below: levels - 1 })
   }
@@ -109,8 +168,12 @@ fn Shape.push_parts(self, path: Str, levels: Size, edit pending: List<PendingPar
 
 // The shape's own parts, or the first `limit` of them, each with the name that it has in a path.
 fn Shape.parts(self, limit: Size = Size.max_items()) -> List<Field> {
+  claim identical(result, parts_of(@kind)[..min(limit, parts_of(@kind).size)])
+
   var kind = @kind
   loop {
+    invariant identical(parts_of(kind), parts_of(@kind))
+
     match kind {
       :range(_, _) | :flag => return []
       :optional(inner) => kind = inner.kind
@@ -122,8 +185,12 @@ fn Shape.parts(self, limit: Size = Size.max_items()) -> List<Field> {
 }
 
 fn payload_parts(cases: [Case], limit: Size) -> List<Field> {
+  claim identical(result, payloads(cases)[..min(limit, payloads(cases).size)])
+
   var parts = List<Field>()
-  for case in cases {
+  for at, case in cases {
+    invariant parts.size <= limit and identical(parts, payloads(cases[..at]))
+
     if parts.size == limit { break }
     if case.payload is some(payload) { parts.push(field(case.name, payload)) }
   }
@@ -176,15 +243,35 @@ fn short_count(count: Number) -> Text {
   "{digits[..1]}.{digits[1..3]}e{digits.size - 1}"
 }
 
-// The shapes that have rows at level 1.
-spec fn parts_of(kind: Kind) -> [Shape] {
+// The parts at level 1.
+spec fn parts_of(kind: Kind) -> [Field] {
+  claim result.size <= Size.max_items()
+
   match kind {
     :range(_, _) | :flag => []
     :optional(inner) => parts_of(inner.kind)
-    :record(fields) => fields.map(field => field.shape)
-    :choice(choice) => choice.cases.filter_map(case => case.payload)
-    :list(item, _, _) => [item]
+    :record(fields) => fields
+    :choice(choice) => payloads(choice.cases)
+    :list(item, _, _) => [Field { name: "[]", shape: item }]
   }
+}
+
+spec fn payloads(cases: [Case]) -> [Field] {
+  claim result.size <= cases.size
+
+  last = cases.last() else return []
+  others = payloads(cases[..cases.size - 1])
+  shape = last.payload else return others
+  others + [Field { name: last.name, shape }]
+}
+
+// How many rows it takes to list `levels` levels, of which `parts` is the first.
+spec fn row_count(parts: [Field], levels: Int) -> Int {
+  claim result >= 0
+  decreases max(levels, 0)
+
+  if levels <= 0 { return 0 }
+  parts.sum(part => 1 + row_count(parts_of(part.shape.kind), levels - 1))
 }
 
 // What `bit_field_bits` has to return. `big.bit_size(n)` is how many bits hold the numbers 0 to n.
