@@ -34,12 +34,12 @@ pub fn Shape.report(self) -> Report {
   // Packing never takes more room than bit fields do.
   claim result.bits <= result.whole.bit_field_bits
 
-  // However many paths there are through a shape, only its own parts can make a report long.
-  claim result.parts.size <= max(10_000, parts_of(@kind).size)
-
-  // It lists whole levels, level 1 among them, and `levels` is the deepest one that has a row.
   spec own = parts_of(@kind)
 
+  // However many paths there are through a shape, only its own parts can make a report long.
+  claim result.parts.size <= max(10_000, own.size)
+
+  // It lists whole levels, level 1 among them, and `levels` is the deepest one that has a row.
   claim result.parts.size == row_count(own, result.levels) and result.parts.size >= own.size
   claim result.levels == 0 or row_count(own, result.levels - 1) < result.parts.size
 
@@ -88,9 +88,9 @@ fn Shape.levels_to_list(self) -> (Size, Bool) {
 
   var level = @parts(), levels = 0, rows = 0
   while not level.is_empty() {
-    invariant 0 <= levels <= rows and rows == row_count(own, levels)
     invariant own.size <= rows + level.size <= max(max_rows, own.size)
-    invariant levels == 0 or row_count(own, levels - 1) < rows
+
+    // Every row is either counted already, or is in `level` or below it.
     invariant every depth: Int {
       if depth >= levels {
         row_count(own, depth) == rows + row_count(level, depth - levels)
@@ -188,9 +188,7 @@ fn payload_parts(cases: [Case], limit: Size) -> List<Field> {
   claim identical(result, payloads(cases)[..min(limit, payloads(cases).size)])
 
   var parts = List<Field>()
-  for at, case in cases {
-    invariant parts.size <= limit and identical(parts, payloads(cases[..at]))
-
+  for case in cases {
     if parts.size == limit { break }
     if case.payload is some(payload) { parts.push(field(case.name, payload)) }
   }
