@@ -1,14 +1,7 @@
 # Notes
 
 ## Open questions about the spec
-- **Which number does a value get?** SPEC.md asks only that it has exactly one. We made the first
-  field the lowest digit, as README.md describes. Users will store these numbers, so treat that
-  order as a file format.
-- **What's a short list?** SPEC.md gives no limit, so the package has none. A million items of five
-  values each unpack in 4 seconds, and a million bytes in about a minute. A maximum in the billions
-  can exhaust memory as it's described. The alternative is to refuse a shape above some size.
-- **What does replacing a missing part do,** such as an item past a list's end? It fails, since
-  making room for it would change more than that one field.
+None.
 
 ## Rules that must always hold
 1. Every valid value has exactly one number, and unpacking that number gives the value back.
@@ -22,8 +15,13 @@
    that it leaves out.
 8. A report says that parts were left out exactly when some were, and every row that it lists is as
    it would be in the full report.
+9. The order of the numbers is a file format. A number that's stored today reads as the same value
+   in every later version.
 
 ## Other rules
+- Lists have no size limit, and README.md says what a huge one costs.
+- Replacing a missing part, such as an item past a list's end, fails, since making room for it would
+  change more than that one field.
 - A range's bounds are Ints, so the widest range has 2^64 values.
 - A shape with one value takes no bits, words or bytes.
 - Any text can be a name. Paths in errors and reports are for people, and are never parsed.

@@ -50,9 +50,12 @@ A `Shape` describes a set of `Value`s. Shapes nest freely, and bounds include bo
 Reversed bounds, a choice with no cases and a repeated name fail with `BadShape`. A list's sizes
 have the type `Size`, so passing a negative Int panics.
 
-A value's number is its position in that order, from 0. **A number doesn't say which shape it's
-for.** If you change a shape, stored numbers may read as other values, so unpack them with the old
-shape and pack them with the new one.
+A value's number is its position in that order, from 0. **That order is a file format.** A number
+that you store today, as it is or as words or bytes, will read as the same value of the same shape
+in every later version of this package.
+
+**A number doesn't say which shape it's for.** If you change a shape, stored numbers may read as
+other values, so unpack them with the old shape and pack them with the new one.
 
 ## Calls
 | Call | What it does |
@@ -100,11 +103,14 @@ These are from bench/main.stet, on one core, with five values for each field.
 | 1,000 fields, in 37 words | 9 µs | 18 µs | 0.9 µs | 1 µs |
 | A list of 100,000, in 3,629 words | 10 ms | 44 ms | 1 ms | 1 ms |
 
-The package sets no limits on a shape. For a very wide one, the time grows with the square of its
-size, and a list's count is worked out in full when it's described. So if shapes come from outside
-your program, limit their sizes and depth first.
+The package sets no limits on a shape, not even on a list's size. For a very wide one, the time
+grows with the square of its size. A million items of five values each unpack in 4 seconds, and a
+million bytes in about a minute. A list's count is worked out in full when it's described, so a
+maximum in the billions can exhaust memory. If shapes come from outside your program, limit their
+sizes and depth first.
 
-A report's time and memory don't grow with the rows that it leaves out.
+A report's time and memory go with the rows that it lists, each of which holds its whole path and
+its exact count. They don't grow with the rows that it leaves out.
 
 ## What's proved
 These hold for every shape, in each call that returns or fails. The laws about several calls are in
@@ -144,6 +150,7 @@ does. The tests use a plain model (model.tests) on generated shapes.
 These are only tested:
 - The order, paths and figures of a report's rows, which are compared with the model's, and the text
   that it prints.
+- That one stored number, which uses every kind of shape, still reads as the same value.
 - That a report is quick however many rows it leaves out, on shapes with 2^64 paths and with 400
   million parts in one level.
 - What an error holds and says, such as a `Mismatch`'s path or which `BadShape` it is, and how a

@@ -52,3 +52,31 @@ test "a stored number that no value has, or of the wrong length, is refused" {
   expect shape.from_words([]) fails WrongLength { found: 0, expected: 1 }
   expect "{WrongLength { found: 2, expected: 1 }}" == "expected a length of 1, but found 2"
 }
+
+// README.md promises that a stored number reads as the same value in every later version. If this
+// fails, the code has broken users' files, so never change the number, the words or the bytes.
+test "a number that was stored with every kind of shape still reads as the same value" {
+  shape = record([
+    field("range", range(-3, 3)),
+    field("flag", flag()),
+    field("optional", optional(labels(["red", "green", "blue"]))),
+    field("choice", choice([label("key"), case("coins", range(1, 99)), label("rope")])),
+    field("list", list(range(0, 9), 1, 3)),
+    field("wide", range(Int.min_value(), Int.max_value())),
+  ])
+
+  value = Value.record([
+    :int(-2),
+    :flag(true),
+    :present(:label("green")),
+    :case("coins", :int(42)),
+    :list([:int(1), :int(2), :int(3)]),
+    :int(5),
+  ])
+
+  words: List<u64> = [33830924, 3139080]
+  bytes: List<u8> = [12, 56, 4, 2, 0, 0, 0, 0, 8, 230, 47]
+  expect shape.unpack(shape.from_words(words)) == value
+  expect shape.unpack(shape.from_bytes(bytes)) == value
+  expect "{shape.pack(value)}" == "57905805386900179320584204"
+}

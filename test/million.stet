@@ -1,4 +1,4 @@
-// Runs every call on a list of a million items, which is the largest size that NOTES.md mentions.
+// Runs every call on a list of a million items, which is the largest size that README.md times.
 // Each item is a digit in base 5, so `big` can say what the number should be.
 import big { Nat }
 import radix { Number, Value }
