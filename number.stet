@@ -25,6 +25,8 @@ pub spec fn Number.value(self) -> Int {
   }
 }
 
+internal spec fn values_of(numbers: [Number]) -> [Int] { numbers.map(number => number.value()) }
+
 pub fn Number.new(word: u64) -> Number {
   claim result.value() == word
 

@@ -1,0 +1,106 @@
+// Numbers the arrangements of one size, whose items are numbers below `radix`.
+//
+// As in a list, the first item is the lowest digit. But an item can't be any of those after it, so
+// its digit skips them, and its radix is smaller by one for each.
+import ./digits { Digits, Radix }
+import ./number { Number, values_of }
+
+// Returns the arrangement's position among those of its size.
+internal fn rank(radix: Number, items: [Number]) -> Number {
+  proved require is_arrangement(radix.value(), values_of(items))
+  claim result.value() == arrangement_rank(radix.value(), values_of(items))
+
+  var digits = Digits(Number(0)), later = List<Number>()
+  for item in reverse items {
+    skipped = later.partition_point(other => other.is_below(item))
+    digits.push(radix.minus(Number(u64(later.size))), item.minus(Number(u64(skipped))))
+    later.insert(skipped, item)
+  }
+
+  digits.number()
+}
+
+// Returns the arrangement that has this position among those of its size.
+internal fn unrank(radix: Number, size: Size, position: Number) -> List<Number> {
+  proved require size <= radix.value() and position.value() < falling(radix.value(), size)
+  claim result.size == size and is_arrangement(radix.value(), values_of(result))
+  claim arrangement_rank(radix.value(), values_of(result)) == position.value()
+
+  var items = split_digits(radix, size, position), later = List<Number>()
+  for at in reverse 0..size {
+    skipped = count_skipped(later, items[at])
+    items[at] = items[at].plus(Number(u64(skipped)))
+    later.insert(skipped, items[at])
+  }
+
+  items
+}
+
+fn split_digits(radix: Number, size: Size, position: Number) -> List<Number> {
+  var digits = Digits(position), found = List<Number>()
+  found.reserve(size)
+  for at in 0..size {
+    found.push(digits.pop(radix.minus(Number(u64(size - 1 - at))), rising_batch))
+  }
+
+  found
+}
+
+// How many of the `later` items, which are sorted, are below the item that has this digit.
+fn count_skipped(later: [Number], digit: Number) -> Size {
+  var low = 0, high = later.size
+  while low < high {
+    middle = (low + high) / 2
+    if digit.plus(Number(u64(middle))).is_below(later[middle]) {
+      high = middle
+    } else {
+      low = middle + 1
+    }
+  }
+
+  low
+}
+
+// Multiplies a radix by the ones that follow it, for as long as that fits in a word.
+fn rising_batch(radix: Radix) -> Radix {
+  var batch = radix
+  for step in 1..20 {
+    next = radix.checked_add(u64(step)) else break
+    batch = batch.checked_mul(next) else break
+  }
+
+  batch
+}
+
+// How many arrangements there are of `size` items: radix * (radix - 1) * …, with `size` factors.
+internal fn count(radix: Number, size: Size) -> Number {
+  proved require size <= radix.value()
+  claim terminates
+  claim result.value() == falling(radix.value(), size)
+  decreases size
+
+  if size == 0 { return Number(1) }
+  if size == 1 { return copy radix }
+
+  // Multiplying two halves is much faster than taking the factors one by one.
+  half = size / 2
+  count(radix, half).times(count(radix.minus(Number(u64(half))), size - half))
+}
+
+internal spec fn falling(radix: Int, size: Int) -> Int {
+  if size <= 0 { 1 } else { falling(radix, size - 1) * (radix - size + 1) }
+}
+
+internal spec fn is_arrangement(radix: Int, items: [Int]) -> Bool {
+  every j in 0..items.size {
+    0 <= items[j] < radix and every i in 0..j { items[i] != items[j] }
+  }
+}
+
+internal spec fn arrangement_rank(radix: Int, items: [Int]) -> Int {
+  if items.size == 0 { return 0 }
+  later = items[1..]
+  items[0] - count_below(later, items[0]) + (radix - later.size) * arrangement_rank(radix, later)
+}
+
+spec fn count_below(items: [Int], limit: Int) -> Int { items.count(item => item < limit) }
