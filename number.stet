@@ -138,6 +138,33 @@ internal fn Number.log2(self) -> F64 {
   F64(top).log2() + F64(dropped)
 }
 
+// Returns the root of this degree, to within 1.
+internal fn Number.estimate_root(self, degree: Size) -> Number {
+  proved require degree > 0
+
+  if @is_zero() { return Number(0) }
+
+  // A float gives the root's top 40 bits.
+  nat = @to_nat()
+  dropped = max(nat.bit_length() / degree - 40, 0)
+  top = (Number.from_nat(nat.shr(dropped * degree)).log2() / F64(degree)).exp2()
+  top_word = u64(top.to_int_clamped(0))
+  if dropped == 0 { return Number(top_word) }
+
+  // Newton's method finds the rest. It has to start above the root, and then comes down to it.
+  var root = Number.from_nat(Nat.from_u64(top_word + 2).shl(dropped))
+  while not root.is_zero() {
+    decreases root.value()
+
+    (cofactor, _) = @div_rem(root.pow(degree - 1))
+    (next, _) = root.times(Number(u64(degree - 1))).plus(cofactor).div_rem(Number(u64(degree)))
+    if not next.is_below(root) { break }
+    root = next
+  }
+
+  root
+}
+
 pub proof fn Number.equals_by_value(self, other: Number) {
   claim (self == other) == (@value() == other.value())
 

@@ -30,3 +30,12 @@ test "a power of two is the most that its bits can count" {
     expect count.plus(Number(1)).bits_to_count() == bits + 1
   }
 }
+
+test "a root is estimated to within 1" (limbs: Limbs, degree_less_one: u8) {
+  (one, degree) = (Number(1), Int(degree_less_one) + 1)
+  root = Number.from_nat(Nat.from_limbs(limbs)).plus(one)
+  for power in [root.pow(degree), root.plus(one).pow(degree).minus(one)] {
+    estimate = power.estimate_root(degree)
+    expect not estimate.plus(one).is_below(root) and not root.plus(one).is_below(estimate)
+  }
+}
