@@ -35,6 +35,7 @@ pub fn Shape.pack(self, value: Value) -> Number fails Mismatch {
       check_size(values.size, min_size, max_size)
       pack_items(item, min_size, values)
     }
+    (:selection(selection), :list(values)) => selection.pack(values)
     else => fail Mismatch { problem: :wrong_kind(@kind.noun()) }
   }
 }
@@ -98,6 +99,7 @@ pub spec fn Shape.number_of(self, value: Value) -> Int {
       choice.starts[at].value() + payload.number_of(held)
     }
     (:list(item, min_size, _), :list(values)) => items_number(item, min_size, values)
+    (:selection(selection), :list(values)) => selection.number_of(values)
     else => 0
   }
 }

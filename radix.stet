@@ -3,14 +3,17 @@
 
 pub module
 
-part shapes, values, packing, unpacking, storage, places, report
+part shapes, values, packing, unpacking, selections, storage, places, report
 part proofs/counting, proofs/numbering, proofs/reading, proofs/replacing, proofs/bit_fields
 part proofs/levels
 
 import big { Nat }
 import unicode
+import ./arrangements
+import ./binomials { Binomial, choose }
 import ./digits { Digits, Radix }
-import ./number
+import ./number { values_of }
+import ./sets
 
 // A packed value, or a count of values. It's a whole number of any size.
 pub type Number = number.Number

@@ -16,7 +16,7 @@ pub data Report {
 }
 
 // `exact_bits` is the base-2 logarithm of the count, so a record's is the sum of its fields'. In a
-// path, "[]" stands for any one item of a list.
+// path, "[]" stands for any one item of a list, a set or an arrangement.
 pub data ReportRow {
   path: Text,
   description: Text,
@@ -57,7 +57,8 @@ pub fn Shape.report(self) -> Report {
 }
 
 // The size with ordinary bit fields, where each range, flag, tag and list length is rounded up to
-// whole bits. A choice's cases share their room, and a list has room for its longest size.
+// whole bits. A choice's cases share their room, and a list has room for its longest size. So do
+// an arrangement and a set, but a set takes one bit for each of its item's values if that's fewer.
 pub fn Shape.bit_field_bits(self) -> Int {
   claim result == bit_field_size(self)
 
@@ -179,7 +180,11 @@ fn Shape.parts(self, limit: Size = Size.max_items()) -> List<Field> {
       :optional(inner) => kind = inner.kind
       :record(fields) => return copy fields.first_items(limit)
       :choice(choice) => return payload_parts(choice.cases, limit)
-      :list(item, _, _) => return if limit == 0 { [] } else { [field("[]", item)] }
+      :list(item, _, _) | :selection(Selection { item, .. }) => return if limit == 0 {
+        []
+      } else {
+        [field("[]", item)]
+      }
     }
   }
 }
@@ -209,6 +214,8 @@ fn Shape.description(self) -> Text {
       :record(fields) => return "{prefix}record of {fields.size}"
       :choice(choice) => return "{prefix}choice of {choice.cases.size}"
       :list(_, min_size, max_size) => return "{prefix}list of {bounds_text(min_size, max_size)}"
+      :selection(Selection { style, min_size, max_size, .. }) =>
+        return "{prefix}{style.name} of {bounds_text(min_size, max_size)}"
     }
   }
 }
@@ -250,7 +257,7 @@ spec fn parts_of(kind: Kind) -> [Field] {
     :optional(inner) => parts_of(inner.kind)
     :record(fields) => fields
     :choice(choice) => payloads(choice.cases)
-    :list(item, _, _) => [Field { name: "[]", shape: item }]
+    :list(item, _, _) | :selection(Selection { item, .. }) => [Field { name: "[]", shape: item }]
   }
 }
 
@@ -282,9 +289,18 @@ spec fn bit_field_size(shape: Shape) -> Int {
     :optional(inner) => 1 + bit_field_size(inner)
     :record(fields) => fields_size(fields)
     :choice(choice) => big.bit_size(choice.cases.size - 1) + widest_payload(choice.cases)
-    :list(item, min_size, max_size) =>
-      big.bit_size(max_size - min_size) + max_size * bit_field_size(item)
+    :list(item, min_size, max_size) => list_size(item, min_size, max_size)
+    :selection(Selection { style, item, min_size, max_size }) => {
+      as_list = list_size(item, min_size, max_size)
+      if style == :set { min(as_list, item.count.value()) } else { as_list }
+    }
   }
+}
+
+spec fn list_size(item: Shape, min_size: Size, max_size: Size) -> Int {
+  claim result >= 0
+
+  big.bit_size(max_size - min_size) + max_size * bit_field_size(item)
 }
 
 spec fn fields_size(fields: [Field]) -> Int {

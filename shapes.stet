@@ -17,6 +17,7 @@ type Kind =
   | record(List<Field>)
   | choice(Choice)
   | list(Shape, Size, Size)
+  | selection(Selection)
 
 // One part of a record.
 pub data Field { name: Text, shape: Shape }
@@ -31,9 +32,13 @@ type Choice { cases: List<Case>, starts: List<Number>, positions: Map<Text, Size
   claim every at, case in @cases { @positions.get(case.name) == at }
   claim every name, at in @positions { at < @cases.size and @cases[at].name == name }
 
-// Why a description was refused. A shape needs at least one value, and a name has to pick out just
-// one field or case.
-pub type BadShape = reversed_bounds(Int, Int) | no_cases | repeated_name(Text)
+// Why a description was refused. A shape needs at least one value, a name has to pick out just one
+// field or case, and a set or an arrangement needs enough items to fill it.
+pub type BadShape =
+  | reversed_bounds(Int, Int)
+  | no_cases
+  | repeated_name(Text)
+  | too_few_items(item_count: Number, max_size: Size)
 
 pub BadShape is Shown {
   fn text(self) -> Text {
@@ -41,6 +46,8 @@ pub BadShape is Shown {
       :reversed_bounds(low, high) => "the lower bound {low} is above the upper bound {high}"
       :no_cases => "a choice needs at least one case"
       :repeated_name(name) => "the name \"{name}\" is used twice"
+      :too_few_items(item_count, max_size) =>
+        "the greatest size {max_size} is above the item's count {item_count}"
     }
   }
 }
@@ -210,9 +217,58 @@ pub fn list(take item: Shape, min_size: Size, max_size: Size) -> Shape fails Bad
   if min_size > max_size { fail :reversed_bounds(min_size, max_size) }
   proof geometric_series(item.count.value(), min_size, max_size)
   count = count_lists(item.count, min_size, max_size)
-  length_bits = bits_to_hold(u64(max_size - min_size))
-  unpacked_bits = length_bits.plus(Number(u64(max_size)).times(item.unpacked_bits))
+  unpacked_bits = list_bits(item, min_size, max_size)
   Shape { kind: Frozen.of(:list(item, min_size, max_size)), count, unpacked_bits }
+}
+
+// From `min_size` to `max_size` different values of `item`, listed in the order of their numbers.
+pub fn set(take item: Shape, min_size: Size, max_size: Size) -> Shape fails BadShape {
+  claim terminates
+  claim never panics except ["deep recursion"]
+  claim succeeds == (min_size <= max_size <= (old item).count.value())
+  claim if succeeds {
+    every value: Value {
+      result.fits(value)
+        == (value is :list(values)
+          and min_size <= values.size <= max_size
+          and items_fit(old item, values)
+          and sets.is_rising(item_numbers(old item, values)))
+    }
+  }
+
+  selection_shape(:set, item, min_size, max_size)
+}
+
+// From `min_size` to `max_size` different values of `item`, in any order.
+pub fn arrangement(take item: Shape, min_size: Size, max_size: Size) -> Shape fails BadShape {
+  claim terminates
+  claim never panics except ["deep recursion"]
+  claim succeeds == (min_size <= max_size <= (old item).count.value())
+  claim if succeeds {
+    every value: Value {
+      result.fits(value)
+        == (value is :list(values)
+          and min_size <= values.size <= max_size
+          and items_fit(old item, values)
+          and are_distinct(values))
+    }
+  }
+
+  selection_shape(:arrangement, item, min_size, max_size)
+}
+
+fn selection_shape(style: Style, take item: Shape, min_size: Size, max_size: Size) -> Shape
+    fails BadShape {
+  if min_size > max_size { fail :reversed_bounds(min_size, max_size) }
+  if item.count.is_below(Number(u64(max_size))) { fail :too_few_items(item.count, max_size) }
+
+  // As bit fields, a set can have one bit for each of its item's values.
+  as_list = list_bits(item, min_size, max_size)
+  unpacked_bits = if style == :set and item.count.is_below(as_list) { item.count } else { as_list }
+
+  selection = Selection { style, item, min_size, max_size }
+  count = selection.run_of(max_size).end()
+  Shape { kind: Frozen.of(:selection(selection)), count, unpacked_bits }
 }
 
 // The packed size, which is the fewest bits that can hold every number below the count.
@@ -261,6 +317,14 @@ fn fields_bits(fields: [Field]) -> Number {
   sum
 }
 
+// As bit fields, a list has a length, and room for its longest size.
+fn list_bits(item: Shape, min_size: Size, max_size: Size) -> Number {
+  proved require min_size <= max_size
+  claim result.value() == list_size(item, min_size, max_size)
+
+  bits_to_hold(u64(max_size - min_size)).plus(Number(u64(max_size)).times(item.unpacked_bits))
+}
+
 // As bit fields, a choice's payloads share their room.
 fn payload_bits(cases: [Case]) -> Number {
   claim result.value() == widest_payload(cases)
@@ -285,6 +349,7 @@ spec fn count_of(kind: Kind) -> Int {
     :record(fields) => fields_count(fields)
     :choice(choice) => cases_count(choice.cases)
     :list(item, min_size, max_size) => lists_count(item.count.value(), min_size, max_size)
+    :selection(selection) => selection.count_shorter(selection.max_size + 1)
   }
 }
 

@@ -44,6 +44,7 @@ fn Shape.value_at(self, number: Number) -> Value {
       :case(case.name, payload.value_at(number.minus(choice.starts[at])))
     }
     :list(item, min_size, max_size) => :list(unpack_items(item, min_size, max_size, number))
+    :selection(selection) => :list(selection.unpack(number))
   }
 }
 

@@ -1,7 +1,8 @@
 // Values, and what it means for one to fit a shape.
 part of radix
 
-// A record lists its fields' values in the order that its shape gives them.
+// A record lists its fields' values in the order that its shape gives them. A set's or an
+// arrangement's value is a list.
 pub type Value =
   | int(Int)
   | flag(Bool)
@@ -36,6 +37,8 @@ pub type Problem =
   | out_of_range(found: Int, low: Int, high: Int)
   | unknown_case(Text)
   | wrong_size(found: Size, min_size: Size, max_size: Size)
+  | repeated_item
+  | out_of_order
 
 pub Mismatch is Shown {
   fn text(self) -> Text {
@@ -46,6 +49,8 @@ pub Mismatch is Shown {
       :wrong_size(found, min_size, max_size) => {
         "expected a size of {bounds_text(min_size, max_size)}, but found {found}"
       }
+      :repeated_item => "the item is there already"
+      :out_of_order => "the item is out of order"
     }
 
     if @path.is_empty() { reason } else { "{@path}: {reason}" }
@@ -72,9 +77,11 @@ table Kind.noun(self) -> Str {
   :record(_)     => "a record"
   :choice(_)     => "a choice"
   :list(_, _, _) => "a list"
+  :selection(_)  => "a list"
 }
 
-// Whether a value is one of those that the shape describes. It doesn't depend on any count.
+// Whether a value is one of those that the shape describes. Only a set's order depends on any
+// number.
 pub spec fn Shape.fits(self, value: Value) -> Bool {
   match (@kind, value) {
     (:range(low, high), :int(n)) => low <= n <= high
@@ -89,6 +96,7 @@ pub spec fn Shape.fits(self, value: Value) -> Bool {
       and payload.fits(held)
     (:list(item, min_size, max_size), :list(values)) =>
       min_size <= values.size <= max_size and items_fit(item, values)
+    (:selection(selection), :list(values)) => selection.fits(values)
     else => false
   }
 }

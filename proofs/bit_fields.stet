@@ -28,6 +28,7 @@ proof fn bit_fields_have_room(shape: Shape) {
       lists_have_room(item.count.value(), bit_field_size(item), min_size, max_size)
       tag_has_room(max_size - min_size + 1, max_size * bit_field_size(item))
     }
+    :selection(selection) => bit_fields_have_room(selection.item)
   }
 }
 

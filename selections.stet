@@ -1,0 +1,165 @@
+// Sets and arrangements, which are lists whose items never repeat. "Selection" means either.
+part of radix
+
+type Style = set | arrangement
+
+type Selection { style: Style, item: Shape, min_size: Size, max_size: Size }
+  claim @min_size <= @max_size <= @item.count.value()
+
+// The values of one size have `count` numbers in a row, from `start`. Shorter values come first.
+type Run { size: Size, start: Number, count: Number }
+
+fn Selection.run_of(self, size: Size) -> Run {
+  proved require @min_size <= size <= @max_size
+  claim result.size == size and @has_run(result)
+
+  count = match @style {
+    :set => Binomial(@item.count, @min_size).count
+    :arrangement => arrangements.count(@item.count, @min_size)
+  }
+
+  var run = Run { size: @min_size, start: Number(0), count }
+  while run.size < size { run = @run_after(run) }
+  run
+}
+
+fn Selection.run_after(self, run: Run) -> Run {
+  proved require @has_run(run) and run.size < @max_size
+  claim result.size == run.size + 1 and @has_run(result)
+
+  size = run.size + 1
+  extended = run.count.times(@item.count.minus(Number(u64(run.size))))
+  count = match @style {
+    :set => extended.div_rem(Number(u64(size))).0
+    :arrangement => extended
+  }
+
+  Run { size, start: run.end(), count }
+}
+
+fn Run.end(self) -> Number { @start.plus(@count) }
+
+fn Selection.pack(self, values: [Value]) -> Number fails Mismatch {
+  claim succeeds == @fits(values)
+  claim if succeeds { result.value() == @number_of(values) }
+
+  check_size(values.size, @min_size, @max_size)
+  numbers = pack_each(@item, values)
+  position = match @style {
+    :set => {
+      check_rising(numbers)
+      sets.rank(numbers)
+    }
+    :arrangement => {
+      check_distinct(numbers)
+      arrangements.rank(@item.count, numbers)
+    }
+  }
+
+  @run_of(values.size).start.plus(position)
+}
+
+fn Selection.unpack(self, number: Number) -> List<Value> {
+  proved require number.value() < @count_shorter(@max_size + 1)
+  claim @fits(result) and @number_of(result) == number.value()
+
+  var run = @run_of(@min_size)
+  while not number.is_below(run.end()) {
+    decreases @max_size - run.size
+
+    run = @run_after(run)
+  }
+
+  position = number.minus(run.start)
+  numbers = match @style {
+    :set => sets.unrank(@item.count, run.size, position)
+    :arrangement => arrangements.unrank(@item.count, run.size, position)
+  }
+
+  numbers.map(item_number => @item.value_at(item_number))
+}
+
+// It works from the end, so that a mismatch names the last item that doesn't fit.
+fn pack_each(item: Shape, values: [Value]) -> List<Number> fails Mismatch {
+  claim succeeds == items_fit(item, values)
+  claim if succeeds { values_of(result) == item_numbers(item, values) }
+
+  var numbers = List.filled(values.size, Number(0))
+  for at, value in reverse values {
+    numbers[at] = item.pack(value) catch e { fail e.inside("[{at}]") }
+  }
+
+  numbers
+}
+
+fn check_rising(numbers: [Number]) fails Mismatch {
+  claim succeeds == sets.is_rising(values_of(numbers))
+
+  for at in reverse 1..numbers.size {
+    if numbers[at - 1].is_below(numbers[at]) { continue }
+    problem: Problem = if numbers[at - 1] == numbers[at] { :repeated_item } else { :out_of_order }
+    fail Mismatch { path: "[{at}]", problem }
+  }
+}
+
+fn check_distinct(numbers: [Number]) fails Mismatch {
+  claim succeeds == are_distinct(values_of(numbers))
+
+  var seen = Set<Number>(), last_repeat: Int? = none
+  for at, number in numbers {
+    if not seen.add(number) { last_repeat = at }
+  }
+
+  if last_repeat is some(at) { fail Mismatch { path: "[{at}]", problem: :repeated_item } }
+}
+
+// The claims above are written in terms of these definitions.
+
+spec fn Selection.fits(self, values: [Value]) -> Bool {
+  @min_size <= values.size <= @max_size
+    and items_fit(@item, values)
+    and @style.allows(@item, values)
+}
+
+spec fn Style.allows(self, item: Shape, values: [Value]) -> Bool {
+  match self {
+    :set => sets.is_rising(item_numbers(item, values))
+    :arrangement => are_distinct(values)
+  }
+}
+
+spec fn item_numbers(item: Shape, values: [Value]) -> [Int] {
+  values.map(value => item.number_of(value))
+}
+
+// Users store these numbers, so this order can't change.
+spec fn Selection.number_of(self, values: [Value]) -> Int {
+  numbers = item_numbers(@item, values)
+  @count_shorter(values.size) + match @style {
+    :set => sets.set_rank(numbers)
+    :arrangement => arrangements.arrangement_rank(@item.count.value(), numbers)
+  }
+}
+
+// How many of the values have fewer than `size` items.
+spec fn Selection.count_shorter(self, size: Int) -> Int {
+  selections_count(@style, @item.count.value(), @min_size, size - 1)
+}
+
+spec fn Selection.has_run(self, run: Run) -> Bool {
+  @min_size <= run.size <= @max_size
+    and run.start.value() == @count_shorter(run.size)
+    and run.count.value() == @style.count(@item.count.value(), run.size)
+}
+
+spec fn selections_count(style: Style, radix: Int, min_size: Int, max_size: Int) -> Int {
+  if max_size < min_size { return 0 }
+  selections_count(style, radix, min_size, max_size - 1) + style.count(radix, max_size)
+}
+
+spec fn Style.count(self, radix: Int, size: Int) -> Int {
+  match self {
+    :set => choose(radix, size)
+    :arrangement => arrangements.falling(radix, size)
+  }
+}
