@@ -12,6 +12,8 @@ pub type Plan =
   | record(List<Plan>)
   | choice(List<Plan?>)
   | list(Plan, Size, Size)
+  | set(Plan, Size, Size)
+  | arrangement(Plan, Size, Size)
 
 pub fn name_of(at: Int) -> Text { "n{at}" }
 
@@ -30,6 +32,8 @@ pub fn build(plan: Plan) -> Shape fails radix.BadShape {
       }
     }))
     :list(item, min_size, max_size) => radix.list(build(item), min_size, max_size)
+    :set(item, min_size, max_size) => radix.set(build(item), min_size, max_size)
+    :arrangement(item, min_size, max_size) => radix.arrangement(build(item), min_size, max_size)
   }
 }
 
@@ -60,8 +64,23 @@ pub fn all_values(plan: Plan) -> List<Value> {
 
       values
     }
+    :set(item, min_size, max_size) => {
+      if max_size == 0 { return [:list([])] }  // The item may have too many values to list.
+      order = all_values(item)
+      all_values(:arrangement(item, min_size, max_size))
+        .filter(value => items_of(value).map(held => order.find(held) else -1).is_sorted())
+    }
+    :arrangement(item, min_size, max_size) =>
+      all_values(:list(item, min_size, max_size)).filter(value => not has_repeat(items_of(value)))
   }
 }
+
+pub fn items_of(value: Value) -> List<Value> {
+  :list(items) = value else panic("it's a list")
+  items
+}
+
+fn has_repeat(items: [Value]) -> Bool { items.any(item => items.count(other => other == item) > 1) }
 
 // The first part changes fastest.
 fn combinations(parts: [Plan]) -> List<List<Value>> {
@@ -82,7 +101,34 @@ pub fn count(plan: Plan) -> Nat {
     }
     :choice(cases) => count_cases(cases)
     :list(item, min_size, max_size) => count_sizes(item, min_size, max_size)
+    :set(item, min_size, max_size) => sum_over(min_size, max_size, size => sets(count(item), size))
+    :arrangement(item, min_size, max_size) =>
+      sum_over(min_size, max_size, size => arrangements(count(item), size))
   }
+}
+
+fn sum_over(first: Int, last: Int, term: fn(Int) -> Nat) -> Nat {
+  var sum = Nat.zero()
+  for at in first..=last { sum = sum.add(term(at)) }
+  sum
+}
+
+fn nat(n: Int) -> Nat { Nat.from_u64(u64(n)) }
+
+// Each item has one choice fewer than the one before.
+fn arrangements(choices: Nat, size: Int) -> Nat {
+  var product = nat(1)
+  for used in 0..size {
+    product = product.mul(choices.checked_sub(nat(used)) else return nat(0))
+  }
+
+  product
+}
+
+// Just one of each set's orders is lowest first.
+fn sets(choices: Nat, size: Int) -> Nat {
+  orders = arrangements(nat(size), size)
+  (arrangements(choices, size).div_rem(orders) else panic("a set has an order")).quotient
 }
 
 fn count_cases(cases: [Plan?]) -> Nat {
@@ -120,6 +166,23 @@ pub fn position(plan: Plan, value: Value) -> Nat {
       shorter = count_sizes(item, min_size, values.size - 1)
       shorter.add(weighted_sum(List.filled(values.size, item), values))
     }
+
+    // An earlier value of the same size has a lower item at some index, and the same ones after it.
+    (:set(item, min_size, _), :list(values)) => {
+      choices = count(item)
+      shorter = sum_over(min_size, values.size - 1, size => sets(choices, size))
+      shorter.add(sum_over(0, values.size - 1, at => sets(position(item, values[at]), at + 1)))
+    }
+    (:arrangement(item, min_size, _), :list(values)) => {
+      (choices, positions) = (count(item), values.map(held => position(item, held)))
+      shorter = sum_over(min_size, values.size - 1, size => arrangements(choices, size))
+      shorter.add(sum_over(0, values.size - 1, at => {
+        taken = positions[at + 1..].count(other => other.compare(positions[at]) < 0)
+        lower = positions[at].checked_sub(nat(taken)) else panic("no item repeats")
+        left = choices.checked_sub(nat(values.size - at)) else panic("no item repeats")
+        lower.mul(arrangements(left, at))
+      }))
+    }
     else => panic("the value fits the plan")
   }
 }
@@ -151,11 +214,26 @@ pub fn written_bits(plan: Plan, value: Value) -> Int {
     }
     (:list(item, min_size, max_size), :list(values)) =>
       tag_bits(max_size - min_size + 1) + values.sum(held => written_bits(item, held))
+    (:set(item, min_size, max_size), _) => {
+      as_list = Plan.arrangement(item, min_size, max_size)
+      if count(item).to_u64() is some(mask_bits) and mask_bits < u64(most_bits(as_list)) {
+        Int(mask_bits)
+      } else {
+        written_bits(as_list, value)
+      }
+    }
+
+    // Every item gets the room that it would have in a list, though they can't all be the longest.
+    (:arrangement(item, min_size, max_size), :list(values)) =>
+      tag_bits(max_size - min_size + 1) + values.size * most_bits(item)
     else => panic("the value fits the plan")
   }
 }
 
-// A value that fills as many bit fields as any, for plans that are too large to list.
+fn most_bits(plan: Plan) -> Int { written_bits(plan, longest_value(plan)) }
+
+// A value that fills as many bit fields as any, for plans that are too large to list. It's only for
+// measuring, since its sets and arrangements have repeats.
 pub fn longest_value(plan: Plan) -> Value {
   match plan {
     :range(_, high) => :int(high)
@@ -170,7 +248,8 @@ pub fn longest_value(plan: Plan) -> Value {
 
       values.max_by(value => written_bits(plan, value)) else panic("a choice has a case")
     }
-    :list(item, _, max_size) => :list(List.filled(max_size, longest_value(item)))
+    :list(item, _, max_size) | :set(item, _, max_size) | :arrangement(item, _, max_size) =>
+      :list(List.filled(max_size, longest_value(item)))
   }
 }
 
@@ -203,7 +282,7 @@ pub fn large_plan(edit rng: Rng) -> Plan {
 }
 
 fn draw_plan(edit rng: Rng, depth: Int, width: Int, ranges: [(Int, Int)]) -> Plan {
-  match if depth == 0 { rng.below(3) } else { rng.below(11) } {
+  match if depth == 0 { rng.below(3) } else { rng.below(14) } {
     0 | 1 => {
       (low, high) = ranges[rng.below(ranges.size)]
       :range(low, high)
@@ -216,10 +295,23 @@ fn draw_plan(edit rng: Rng, depth: Int, width: Int, ranges: [(Int, Int)]) -> Pla
     7 | 8 => :choice(List.filled_by(1 + rng.below(width), _ => {
       if rng.below(3) == 0 { none } else { some(draw_plan(edit rng, depth - 1, width, ranges)) }
     }))
-    else => {
+    9 | 10 => {
       max_size = rng.below(width + 1)
       :list(draw_plan(edit rng, depth - 1, width, ranges), rng.below(max_size + 1), max_size)
     }
+    else => draw_selection(edit rng, draw_plan(edit rng, depth - 1, width, ranges), width)
+  }
+}
+
+// A set or an arrangement of `item`, with at most `width` items.
+pub fn draw_selection(edit rng: Rng, item: Plan, width: Int) -> Plan {
+  most = if count(item).to_u64() is some(n) and n < u64(width) { Int(n) } else { width }
+  max_size = rng.below(most + 1)
+  min_size = rng.below(max_size + 1)
+  if rng.below(2) == 0 {
+    :set(item, min_size, max_size)
+  } else {
+    :arrangement(item, min_size, max_size)
   }
 }
 
@@ -246,7 +338,22 @@ pub fn draw_value(edit rng: Rng, plan: Plan) -> Value {
       size = min_size + rng.below(max_size - min_size + 1)
       :list(List.filled_by(size, _ => draw_value(edit rng, item)))
     }
+    :set(item, min_size, max_size) => :list(
+      lowest_first(item, items_of(draw_value(edit rng, :arrangement(item, min_size, max_size))))
+    )
+    :arrangement(item, min_size, max_size) => {
+      size = min_size + rng.below(max_size - min_size + 1)
+      var items = List<Value>()
+      while items.size < size { items.push_unique(draw_value(edit rng, item)) }
+      :list(items)
+    }
   }
+}
+
+pub fn lowest_first(item: Plan, values: [Value]) -> List<Value> {
+  var pairs = values.map(value => (position(item, value), value))
+  pairs.sort_with((a, b) => a.0.compare(b.0) < 0)
+  pairs.map(pair => pair.1)
 }
 
 // One turn on the way from a value to a part of it.
@@ -314,7 +421,7 @@ pub fn with_part(value: Value, path: [Turn], part: Value) -> Value {
 }
 
 // Every part of a plan at any depth, with the way to it. Each comes just before those inside it.
-// A list's first item stands for all of them.
+// The first item of a list, a set or an arrangement stands for all of them.
 pub fn all_parts(plan: Plan) -> List<(List<Turn>, Plan)> {
   var parts = List<(List<Turn>, Plan)>()
   for (turn, inner) in turns_from(plan) {
@@ -361,7 +468,7 @@ fn turns_from(plan: Plan) -> List<(Turn, Plan)> {
 
       turns
     }
-    :list(item, _, _) => [(Turn.item(0), item)]
+    :list(item, _, _) | :set(item, _, _) | :arrangement(item, _, _) => [(Turn.item(0), item)]
   }
 }
 

@@ -80,3 +80,22 @@ test "a number that was stored with every kind of shape still reads as the same 
   expect shape.unpack(shape.from_bytes(bytes)) == value
   expect "{shape.pack(value)}" == "57905805386900179320584204"
 }
+
+test "a number that was stored with sets and arrangements still reads as the same value" {
+  card = range(0, 51)
+  shape = record([
+    field("hand", set(card, 2, 5)),
+    field("pile", arrangement(card, 1, 4)),
+    field("ids", set(range(Int.min_value(), Int.max_value()), 0, 2)),
+  ])
+
+  value = Value.record([
+    :list([:int(3), :int(17), :int(40)]),
+    :list([:int(51), :int(0), :int(8)]),
+    :list([:int(-1), :int(5)]),
+  ])
+
+  words: List<u64> = [191958473231768, 71959308383040, 2398643612768]
+  expect shape.unpack(shape.from_words(words)) == value
+  expect shape.to_words(shape.pack(value)) == words
+}
