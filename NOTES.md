@@ -1,7 +1,10 @@
 # Notes
 
 ## Open questions about the spec
-None.
+- Should `bit_field_bits` become a `Number`? A full set has one value but takes bits as bit fields,
+  so a shape can now take 2^63 or more, and it still has to have a report. To keep callers' code
+  working, `bit_field_bits` is still an Int, which stops at the largest. A report prints the true
+  size, and each row has it as `exact_bit_field_bits`.
 
 ## Rules that must always hold
 1. Every valid value has exactly one number, and unpacking that number gives the value back.

@@ -16,19 +16,22 @@ pub data Report {
 }
 
 // `exact_bits` is the base-2 logarithm of the count, so a record's is the sum of its fields'. In a
-// path, "[]" stands for any one item of a list, a set or an arrangement.
+// path, "[]" stands for any one item of a list, a set or an arrangement. `bit_field_bits` stops at
+// the largest Int, and `exact_bit_field_bits` is the same size with no limit.
 pub data ReportRow {
   path: Text,
   description: Text,
   count: Number,
   exact_bits: F64,
   bit_field_bits: Int,
+  exact_bit_field_bits: Number,
 }
 
 pub fn Shape.report(self) -> Report {
   claim terminates
-  claim never panics except [Shape.bit_field_bits]
-  claim result.bits == @bits() and result.whole.bit_field_bits == bit_field_size(self)
+  claim never panics
+  claim result.bits == @bits() and result.whole.exact_bit_field_bits.value() == bit_field_size(self)
+  claim result.whole.bit_field_bits == min(bit_field_size(self), Int.max_value())
   claim result.whole.count.value() == @count.value()
 
   // Packing never takes more room than bit fields do.
@@ -59,10 +62,17 @@ pub fn Shape.report(self) -> Report {
 // The size with ordinary bit fields, where each range, flag, tag and list length is rounded up to
 // whole bits. A choice's cases share their room, and a list has room for its longest size. So do
 // an arrangement and a set, but a set takes one bit for each of its item's values if that's fewer.
+//
+// A size of 2^63 or more is given as the largest Int, and a report has it exactly. Only a shape
+// whose longest value no memory could hold is that large, such as a huge list of full sets.
 pub fn Shape.bit_field_bits(self) -> Int {
-  claim result == bit_field_size(self)
+  claim result == min(bit_field_size(self), Int.max_value())
 
-  Int(@unpacked_bits.to_u64() else panic("a shape that fits in memory takes fewer than 2^63 bits"))
+  if @unpacked_bits.to_u64() is some(word) and word <= u64(Int.max_value()) {
+    Int(word)
+  } else {
+    Int.max_value()
+  }
 }
 
 fn Shape.row(self, take path: Text) -> ReportRow {
@@ -72,6 +82,7 @@ fn Shape.row(self, take path: Text) -> ReportRow {
     count: @count,
     exact_bits: @count.log2(),
     bit_field_bits: @bit_field_bits(),
+    exact_bit_field_bits: @unpacked_bits,
   }
 }
 
@@ -230,7 +241,7 @@ pub Report is Shown {
     cells.push(@whole.cells("total"))
     lines = unicode.format_table(cells, [:left, :left, :right, :right, :right])
     packed = Int(@bits).with_noun("bit", "bits")
-    unpacked = @whole.bit_field_bits.with_commas()
+    unpacked = "{@whole.exact_bit_field_bits}".with_commas()
     text = "{lines}\nPacked, it takes {packed}. As bit fields, it takes {unpacked}."
     if not @has_unlisted_parts { return text }
     "{text}\nParts more than {Int(@levels).with_noun("level")} deep aren't listed."
@@ -238,7 +249,7 @@ pub Report is Shown {
 }
 
 fn ReportRow.cells(self, name: Str) -> List<Text> {
-  [name, @description, short_count(@count), @exact_bits.to_fixed(2), "{@bit_field_bits}"]
+  [name, @description, short_count(@count), @exact_bits.to_fixed(2), "{@exact_bit_field_bits}"]
 }
 
 // A count that's too long to read is cut to its first three digits, as in 1.84e19.
@@ -279,7 +290,7 @@ spec fn row_count(parts: [Field], levels: Int) -> Int {
   parts.sum(part => 1 + row_count(parts_of(part.shape.kind), levels - 1))
 }
 
-// What `bit_field_bits` has to return. `big.bit_size(n)` is how many bits hold the numbers 0 to n.
+// The size as bit fields. `big.bit_size(n)` is how many bits hold the numbers 0 to n.
 spec fn bit_field_size(shape: Shape) -> Int {
   claim result >= 0
 

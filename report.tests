@@ -60,6 +60,7 @@ fn expect_row(row: ReportRow, path: [Turn], plan: Plan) {
   expect row.path == model.path_text(path, shows_indexes: false)
   expect row.count.to_nat() == count
   expect row.bit_field_bits == model.written_bits(plan, model.longest_value(plan))
+  expect row.exact_bit_field_bits == Number(u64(row.bit_field_bits))
 
   // This goes by the decimal digits, where the report goes by the binary ones.
   digits = "{count}"
@@ -293,4 +294,26 @@ test "packing never loses to bit fields, and the fields' bits add up" (seed: u64
   }
 
   expect (sum - exact).abs() < 1e-9
+}
+
+// A full set has one value, but takes bits as bit fields. So it's cheap to describe any number.
+test "a shape that takes 2^63 bits or more as bit fields has a report" {
+  full = set(flag(), 2, 2)
+  report = list(list(full, 1 << 56, 1 << 56), 64, 64).report()
+  expect "{report}" == """
+    part    shape                      values  bits        as bit fields
+    []      list of 72057594037927936       1  0.00   144115188075855872
+    [][]    set of 2                        1  0.00                    2
+    [][][]  flag                            2  1.00                    1
+    total   list of 64                      1  0.00  9223372036854775808
+
+    Packed, it takes 0 bits. As bit fields, it takes 9,223,372,036,854,775,808.
+    """
+  expect report.parts[0].bit_field_bits == 1 << 57
+  expect report.whole.bit_field_bits == Int.max_value()
+
+  var doubled = full
+  for _ in 0..100 { doubled = record_of(2, doubled) }
+  expect doubled.bit_field_bits() == Int.max_value()
+  expect doubled.report().whole.exact_bit_field_bits == Number(2).pow(101)
 }
