@@ -356,6 +356,24 @@ pub fn lowest_first(item: Plan, values: [Value]) -> List<Value> {
   pairs.map(pair => pair.1)
 }
 
+pub fn shuffle_sets(edit rng: Rng, plan: Plan, value: Value) -> Value {
+  match (plan, value) {
+    (:optional(inner), :present(held)) => :present(shuffle_sets(edit rng, inner, held))
+    (:record(fields), :record(values)) =>
+      :record(List.filled_by(fields.size, at => shuffle_sets(edit rng, fields[at], values[at])))
+    (:choice(cases), :case(name, held)) => {
+      payload = cases[position_of(name)] else panic("it has a payload")
+      :case(name, shuffle_sets(edit rng, payload, held))
+    }
+    (:list(item, _, _) | :set(item, _, _) | :arrangement(item, _, _), :list(values)) => {
+      var items = values.map(held => shuffle_sets(edit rng, item, held))
+      if plan is :set(_, _, _) { rng.shuffle(edit items) }
+      :list(items)
+    }
+    else => copy value
+  }
+}
+
 // One turn on the way from a value to a part of it.
 pub type Turn = field(Int) | inner | case(Int) | item(Int)
 

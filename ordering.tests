@@ -1,0 +1,85 @@
+import random
+import ./model
+
+fn ints(numbers: [Int]) -> Value { :list(numbers.map(n => Value.int(n))) }
+
+test "a ticket is put in order, unless it has a repeat" {
+  ticket = set(range(1, 49), 6, 6)
+  expect ticket.pack(ticket.put_in_order(ints([3, 19, 11, 27, 38, 49]))) == Number(12_723_222)
+  expect ticket.put_in_order(ints([3, 11, 11, 27, 38, 49])) fails Mismatch {
+    path: "[2]",
+    problem: :repeated_item,
+  }
+}
+
+test "inner sets are put in order before the set that holds them" {
+  pairs = set(set(range(1, 4), 2, 2), 2, 2)
+  expect pairs.count == Number(15)
+  ordered = pairs.put_in_order(:list([ints([4, 1]), ints([3, 2])]))
+  expect ordered == :list([ints([2, 3]), ints([1, 4])])
+  expect pairs.pack(ordered) == Number(5)
+  expect pairs.put_in_order(:list([ints([1, 2]), ints([2, 1])])) fails Mismatch {
+    path: "[1]",
+    problem: :repeated_item,
+  }
+}
+
+test "an arrangement keeps its order, and can't hold one set twice" {
+  pairs = arrangement(set(range(1, 4), 2, 2), 2, 2)
+  expect pairs.put_in_order(:list([ints([4, 1]), ints([3, 2])]))
+    == :list([ints([1, 4]), ints([2, 3])])
+  expect pairs.put_in_order(:list([ints([1, 2]), ints([2, 1])])) fails Mismatch {
+    path: "[1]",
+    problem: :repeated_item,
+  }
+}
+
+test "a mismatch's path is in the value as it was given" {
+  shape = record([field("hand", set(range(1, 9), 1, 4))])
+  expect shape.put_in_order(:record([ints([9, 9, 1, 2])])) fails Mismatch {
+    path: "hand[1]",
+    problem: :repeated_item,
+  }
+
+  expect shape.put_in_order(:record([ints([10, 1, 1])])) fails Mismatch {
+    path: "hand[0]",
+    problem: :out_of_range(10, 1, 9),
+  }
+
+  expect shape.put_in_order(:record([ints([1, 1, 1, 1, 1])])) fails Mismatch {
+    path: "hand",
+    problem: :wrong_size(5, 1, 4),
+  }
+}
+
+test "putting in order undoes a shuffle of every set" (seed: u64, is_large: Bool) {
+  var rng = random.new(seed)
+  plan = if is_large { model.large_plan(edit rng) } else { model.small_plan(edit rng) }
+  shape = model.build(plan)
+  for _ in 0..4 {
+    value = model.draw_value(edit rng, plan)
+    expect shape.put_in_order(value) == value
+    expect shape.put_in_order(model.shuffle_sets(edit rng, plan, value)) == value
+  }
+}
+
+test "a bad part is refused just as packing refuses it" (seed: u64) {
+  var rng = random.new(seed)
+  plan = model.large_plan(edit rng)
+  (shape, value) = (model.build(plan), model.draw_value(edit rng, plan))
+  strangers: List<Value> = [
+    :label("n0"),
+    :case("n0", :absent),
+    :case("stranger", :absent),
+    ints([0, 9]),
+    :record([]),
+  ]
+  for stranger in strangers {
+    (path, _) = model.draw_path(edit rng, plan)
+    if model.part_of(value, path) is none { continue }
+    spoiled = model.with_part(value, path, stranger)
+    _ = shape.pack(spoiled) catch e {
+      expect shape.put_in_order(spoiled) fails Mismatch { path: e.path, problem: e.problem }
+    }
+  }
+}
