@@ -108,7 +108,7 @@ pub fn Place.case(self, name: Str) -> Place fails NoSuchPart {
   fail NoSuchPart { wanted: "case named \"{name}\" that holds a value" }
 }
 
-// An item of a list, counting from 0.
+// An item of a list, counting from 0. The items of a set or an arrangement have no places.
 pub fn Place.item(self, at: Int) -> Place fails NoSuchPart {
   claim terminates
   claim never panics except ["deep recursion"]

@@ -39,6 +39,7 @@ pub type Problem =
   | wrong_size(found: Size, min_size: Size, max_size: Size)
   | repeated_item
   | out_of_order
+  | no_such_item
 
 pub Mismatch is Shown {
   fn text(self) -> Text {
@@ -51,6 +52,7 @@ pub Mismatch is Shown {
       }
       :repeated_item => "the item is there already"
       :out_of_order => "the item is out of order"
+      :no_such_item => "the item isn't there"
     }
 
     if @path.is_empty() { reason } else { "{@path}: {reason}" }
