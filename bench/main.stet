@@ -1,5 +1,6 @@
 // Times each operation on shapes of one word, a few words and many words.
-import radix { Place, Shape, Value }
+import big { Nat }
+import radix { Number, Place, Shape, Value }
 import extra/timing
 
 data Sample { name: Text, shape: Shape, value: Value, place: Place }
@@ -27,6 +28,26 @@ fn list_sample(size: Size) -> Sample {
   }
 }
 
+data Selection { name: Text, shape: Shape }
+
+fn selections() -> List<Selection> {
+  (card, thousand) = (radix.range(0, 51), radix.range(1, 1000))
+  widest = radix.range(Int.min_value(), Int.max_value())
+  [
+    Selection { name: "set of 13 cards", shape: radix.set(card, 13, 13) },
+    Selection { name: "deck", shape: radix.arrangement(card, 52, 52) },
+    Selection { name: "set of 0 to 1000", shape: radix.set(thousand, 0, 1000) },
+    Selection { name: "arrangement of 1000", shape: radix.arrangement(thousand, 1000, 1000) },
+    Selection { name: "set of 100 words", shape: radix.set(widest, 100, 100) },
+  ]
+}
+
+// The number that's a third of the way to the count.
+fn Selection.number(self) -> Number {
+  division = @shape.count.to_nat().div_rem(Nat.from_u64(3)) else panic("3 isn't 0")
+  Number.from_nat(division.quotient)
+}
+
 fn main() {
   samples = [
     record_sample(3),
@@ -46,6 +67,14 @@ fn main() {
       bench.time("to_bytes {name}", numbers, number => shape.to_bytes(number))
       bench.time("get 1 of {name}", numbers, number => place.get(number))
       bench.time("replace 1 of {name}", numbers, number => place.replace(number, :int(2)))
+    }
+
+    for selection in selections() {
+      Selection { name, shape } = selection
+      numbers = timing.inputs([selection.number()])
+      values = timing.inputs([shape.unpack(selection.number())])
+      bench.time("pack {name}", values, input => shape.pack(input))
+      bench.time("unpack {name}", numbers, number => shape.unpack(number))
     }
   })
 
