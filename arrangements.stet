@@ -2,6 +2,8 @@
 //
 // As in a list, the first item is the lowest digit. But an item can't be any of those after it, so
 // its digit skips them, and its radix is smaller by one for each.
+part proofs/arranging
+
 import ./digits { Digits, Radix }
 import ./number { Number, values_of }
 
@@ -11,10 +13,20 @@ internal fn rank(radix: Number, items: [Number]) -> Number {
   claim result.value() == arrangement_rank(radix.value(), values_of(items))
 
   var digits = Digits(Number(0)), later = List<Number>()
-  for item in reverse items {
+  spec all = values_of(items)
+  for at, item in reverse items {
+    invariant later.size == items.size - at and is_sorted_copy(values_of(later), all[at..])
+    invariant digits.value() == arrangement_rank(radix.value(), all[at..])
+
     skipped = later.partition_point(other => other.is_below(item))
+    proof digit_is_in_range(radix.value(), all[at..])
+    prove all[at..][1..] == all[at + 1..] and all[at..] == [item.value()] + all[at + 1..]
+    prove skipped == later.size or all[at + 1..].has(values_of(later)[skipped])
+    proof one_more_sorted(values_of(later), all[at + 1..], item.value(), skipped)
+    spec sorted = values_of(later)
     digits.push(radix.minus(Number(u64(later.size))), item.minus(Number(u64(skipped))))
     later.insert(skipped, item)
+    prove values_of(later) == sorted[..skipped] + [item.value()] + sorted[skipped..]
   }
 
   digits.number()
@@ -27,19 +39,50 @@ internal fn unrank(radix: Number, size: Size, position: Number) -> List<Number> 
   claim arrangement_rank(radix.value(), values_of(result)) == position.value()
 
   var items = split_digits(radix, size, position), later = List<Number>()
+  spec first_radix = radix.value() - size + 1
   for at in reverse 0..size {
+    invariant items.size == size and later.size == size - at
+    invariant every i in 0..at {
+      items[i].value() == upper_digits(position.value(), first_radix, i) % (first_radix + i)
+    }
+
+    invariant is_arrangement(radix.value(), values_of(items)[at..])
+    invariant is_sorted_copy(values_of(later), values_of(items)[at..])
+    invariant arrangement_rank(radix.value(), values_of(items)[at..])
+      == upper_digits(position.value(), first_radix, at)
+
     skipped = count_skipped(later, items[at])
+    spec sorted = values_of(later)
+    spec placed = values_of(items)[at + 1..]
+    spec digit = items[at].value()
+    proof one_more_item(radix.value(), sorted, placed, digit, skipped)
     items[at] = items[at].plus(Number(u64(skipped)))
     later.insert(skipped, items[at])
+    prove values_of(items)[at..] == [digit + skipped] + placed
+    prove values_of(later) == sorted[..skipped] + [digit + skipped] + sorted[skipped..]
   }
 
   items
 }
 
 fn split_digits(radix: Number, size: Size, position: Number) -> List<Number> {
+  proved require size <= radix.value() and position.value() < falling(radix.value(), size)
+  spec first_radix = radix.value() - size + 1
+
+  claim result.size == size and upper_digits(position.value(), first_radix, size) == 0
+  claim every at in 0..size {
+    result[at].value() == upper_digits(position.value(), first_radix, at) % (first_radix + at)
+  }
+
   var digits = Digits(position), found = List<Number>()
   found.reserve(size)
   for at in 0..size {
+    invariant digits.value() == upper_digits(position.value(), first_radix, at)
+    invariant digits.value() < falling(radix.value(), size - at)
+    invariant found.size == at and every i in 0..at {
+      found[i].value() == upper_digits(position.value(), first_radix, i) % (first_radix + i)
+    }
+
     found.push(digits.pop(radix.minus(Number(u64(size - 1 - at))), rising_batch))
   }
 
@@ -48,8 +91,16 @@ fn split_digits(radix: Number, size: Size, position: Number) -> List<Number> {
 
 // How many of the `later` items, which are sorted, are below the item that has this digit.
 fn count_skipped(later: [Number], digit: Number) -> Size {
+  claim result <= later.size
+  claim result == 0 or later[result - 1].value() < digit.value() + result
+  claim result == later.size or digit.value() + result < later[result].value()
+
   var low = 0, high = later.size
   while low < high {
+    invariant 0 <= low <= high <= later.size
+    invariant low == 0 or later[low - 1].value() < digit.value() + low
+    invariant high == later.size or digit.value() + high < later[high].value()
+
     middle = (low + high) / 2
     if digit.plus(Number(u64(middle))).is_below(later[middle]) {
       high = middle
@@ -84,10 +135,13 @@ internal fn count(radix: Number, size: Size) -> Number {
 
   // Multiplying two halves is much faster than taking the factors one by one.
   half = size / 2
+  proof falling_splits(radix.value(), half, size - half)
   count(radix, half).times(count(radix.minus(Number(u64(half))), size - half))
 }
 
 internal spec fn falling(radix: Int, size: Int) -> Int {
+  claim if radix >= 0 { result >= 0 and (result > 0) == (size <= radix) }
+
   if size <= 0 { 1 } else { falling(radix, size - 1) * (radix - size + 1) }
 }
 

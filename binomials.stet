@@ -2,6 +2,8 @@
 //
 // Working out a count takes `k` multiplications, but a neighbor's takes just one and a division. So
 // a count is kept with its `n` and `k`, and is moved by steps wherever the way is short.
+part proofs/choosing
+
 import ./arrangements
 import ./number { Number }
 
@@ -16,6 +18,13 @@ internal fn Binomial.new(take n: Number, k: Size) -> Binomial {
   // Choosing the things to leave out gives the same count, and there may be fewer of those.
   left_out = n.minus(Number(u64(k)))
   fewer = if left_out.to_u64() is some(word) and word < u64(k) { Int(word) } else { k }
+  proof choose_is_symmetric(n.value(), k)
+  proof choices_in_every_order(n.value(), fewer)
+  proof exact_quotient(
+    arrangements.falling(n.value(), fewer),
+    arrangements.falling(fewer, fewer),
+    choose(n.value(), fewer),
+  )
   (count, _) = arrangements.count(n, fewer).div_rem(factorial(fewer))
   Binomial { n, k, count }
 }
@@ -25,6 +34,8 @@ internal fn Binomial.step_back(edit self) {
   proved require @n.value() > 0 and @k > 0
   claim @n.value() == (old self).n.value() - 1 and @k == (old self).k - 1
 
+  proof choose_from_one_fewer(@n.value(), @k)
+  proof exact_quotient(@count.value() * @k, @n.value(), choose(@n.value() - 1, @k - 1))
   (count, _) = @count.times(Number(u64(@k))).div_rem(@n)
   self = Binomial { n: @n.minus(Number(1)), k: @k - 1, count }
 }
@@ -36,6 +47,7 @@ internal fn Binomial.lower_to(edit self, n: Number) {
   // Starting afresh costs about as much as this many steps.
   if Number(u64(@k / 8 + 4)).is_below(@n.minus(n)) { self = Binomial(n, @k) }
   while n.is_below(@n) {
+    invariant @k == (old self).k and n.value() <= @n.value()
     decreases @n.value()
 
     @lower()
@@ -51,6 +63,7 @@ internal fn Binomial.lower_to_fit(edit self, limit: Number) {
   k = Number(u64(@k))
   if k.times(k).plus(Number(128)).is_below(@n.plus(@n)) { @jump_near(limit) }
   while limit.is_below(@count) {
+    invariant @k == (old self).k and limit.value() < choose(@n.value() + 1, @k)
     decreases @n.value()
 
     @lower()
@@ -64,8 +77,10 @@ fn Binomial.jump_near(edit self, limit: Number) {
 
   self = Binomial(estimate_n(@k, limit), @k)
   while not limit.is_below(@count) {
+    invariant @k == (old self).k and @n.value() >= @k
     decreases limit.value() - @count.value()
 
+    prove choose(@n.value() + 1, @k) > choose(@n.value(), @k)
     @raise()
   }
 }
@@ -84,6 +99,8 @@ fn Binomial.lower(edit self) {
   proved require @n.value() > 0
   claim @n.value() == (old self).n.value() - 1 and @k == (old self).k
 
+  proof choose_from_one_fewer(@n.value(), @k)
+  proof exact_quotient(@count.value() * (@n.value() - @k), @n.value(), choose(@n.value() - 1, @k))
   count = if @count.is_zero() {
     Number(0)
   } else {
@@ -98,6 +115,8 @@ fn Binomial.raise(edit self) {
   claim @n.value() == (old self).n.value() + 1 and @k == (old self).k
 
   n = @n.plus(Number(1))
+  proof choose_from_one_fewer(n.value(), @k)
+  proof exact_quotient(@count.value() * n.value(), n.value() - @k, choose(n.value(), @k))
   (count, _) = @count.times(n).div_rem(n.minus(Number(u64(@k))))
   self = Binomial { n, k: @k, count }
 }
@@ -107,6 +126,7 @@ fn factorial(k: Size) -> Number { arrangements.count(Number(u64(k)), k) }
 // The last thing is either chosen or left out.
 internal spec fn choose(n: Int, k: Int) -> Int {
   claim result >= 0
+  claim if n >= 0 { (result > 0) == (0 <= k <= n) }
 
   if k == 0 { return 1 }
   if k < 0 or n <= 0 { return 0 }

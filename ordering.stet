@@ -33,6 +33,9 @@ fn order_fields(fields: [Field], values: [Value]) -> List<Value> fails Mismatch 
   check_size(values.size, fields.size, fields.size)
   var ordered = List.filled(values.size, Value.absent)
   for at, field in reverse fields {
+    invariant ordered.size == values.size
+      and every i in at..values.size { fields[i].shape.fits(ordered[i]) }
+
     ordered[at] = field.shape.put_in_order(values[at]) catch e { fail e.inside(field.name) }
   }
 
@@ -44,6 +47,8 @@ fn order_each(item: Shape, values: [Value]) -> List<Value> fails Mismatch {
 
   var ordered = List.filled(values.size, Value.absent)
   for at, value in reverse values {
+    invariant ordered.size == values.size and every i in at..values.size { item.fits(ordered[i]) }
+
     ordered[at] = item.put_in_order(value) catch e { fail e.inside("[{at}]") }
   }
 
@@ -59,9 +64,18 @@ fn Selection.put_in_order(self, values: [Value]) -> List<Value> fails Mismatch {
   items = order_each(@item, values)
   numbers = pack_each(@item, items)
   check_distinct(numbers)
+  proof repeats_agree(@item, items)
   if @style == :arrangement { return items }
 
   var order = List.filled_by(items.size, at => at)
   order.sort_with((a, b) => numbers[a].is_below(numbers[b]))
-  order.map(at => items[at])
+  ordered = order.map(at => items[at])
+  prove every at in order { 0 <= at < items.size }
+  prove are_distinct(order)
+  prove every j in 0..order.size {
+    every i in 0..j { numbers[order[i]].value() < numbers[order[j]].value() }
+  }
+
+  prove every i in 0..order.size { item_numbers(@item, ordered)[i] == numbers[order[i]].value() }
+  ordered
 }

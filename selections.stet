@@ -19,7 +19,13 @@ fn Selection.run_of(self, size: Size) -> Run {
   }
 
   var run = Run { size: @min_size, start: Number(0), count }
-  while run.size < size { run = @run_after(run) }
+  while run.size < size {
+    invariant run.size <= size and @has_run(run)
+    decreases size - run.size
+
+    run = @run_after(run)
+  }
+
   run
 }
 
@@ -28,6 +34,12 @@ fn Selection.run_after(self, run: Run) -> Run {
   claim result.size == run.size + 1 and @has_run(result)
 
   size = run.size + 1
+  proof binomials.choose_one_more(@item.count.value(), run.size)
+  proof binomials.exact_quotient(
+    choose(@item.count.value(), run.size) * (@item.count.value() - run.size),
+    size,
+    choose(@item.count.value(), size),
+  )
   extended = run.count.times(@item.count.minus(Number(u64(run.size))))
   count = match @style {
     :set => extended.div_rem(Number(u64(size))).0
@@ -45,6 +57,8 @@ fn Selection.pack(self, values: [Value]) -> Number fails Mismatch {
 
   check_size(values.size, @min_size, @max_size)
   numbers = pack_each(@item, values)
+  proof item_numbers_are_in_range(@item, values)
+  proof repeats_agree(@item, values)
   position = match @style {
     :set => {
       check_rising(numbers)
@@ -65,6 +79,7 @@ fn Selection.unpack(self, number: Number) -> List<Value> {
 
   var run = @run_of(@min_size)
   while not number.is_below(run.end()) {
+    invariant @has_run(run) and run.start.value() <= number.value()
     decreases @max_size - run.size
 
     run = @run_after(run)
@@ -76,7 +91,16 @@ fn Selection.unpack(self, number: Number) -> List<Value> {
     :arrangement => arrangements.unrank(@item.count, run.size, position)
   }
 
-  numbers.map(item_number => @item.value_at(item_number))
+  values = unpack_each(@item, numbers)
+  proof repeats_agree(@item, values)
+  values
+}
+
+fn unpack_each(item: Shape, numbers: [Number]) -> List<Value> {
+  proved require every number in values_of(numbers) { number < item.count.value() }
+  claim items_fit(item, result) and item_numbers(item, result) == values_of(numbers)
+
+  numbers.map(number => item.value_at(number))
 }
 
 // It works from the end, so that a mismatch names the last item that doesn't fit.
@@ -86,6 +110,10 @@ fn pack_each(item: Shape, values: [Value]) -> List<Number> fails Mismatch {
 
   var numbers = List.filled(values.size, Number(0))
   for at, value in reverse values {
+    invariant numbers.size == values.size and every i in at..values.size {
+      item.fits(values[i]) and numbers[i].value() == item.number_of(values[i])
+    }
+
     numbers[at] = item.pack(value) catch e { fail e.inside("[{at}]") }
   }
 
@@ -96,6 +124,10 @@ fn check_rising(numbers: [Number]) fails Mismatch {
   claim succeeds == sets.is_rising(values_of(numbers))
 
   for at in reverse 1..numbers.size {
+    invariant every j in at..numbers.size {
+      every i in at - 1..j { numbers[i].value() < numbers[j].value() }
+    }
+
     if numbers[at - 1].is_below(numbers[at]) { continue }
     problem: Problem = if numbers[at - 1] == numbers[at] { :repeated_item } else { :out_of_order }
     fail Mismatch { path: "[{at}]", problem }
@@ -107,9 +139,13 @@ fn check_distinct(numbers: [Number]) fails Mismatch {
 
   var seen = Set<Number>(), last_repeat: Int? = none
   for at, number in numbers {
+    invariant every other: Number { seen.has(other) == numbers[..at].has(other) }
+    invariant (last_repeat is none) == are_distinct(numbers[..at])
+
     if not seen.add(number) { last_repeat = at }
   }
 
+  proof repeats_are_by_value(numbers)
   if last_repeat is some(at) { fail Mismatch { path: "[{at}]", problem: :repeated_item } }
 }
 
@@ -129,7 +165,11 @@ spec fn Style.allows(self, item: Shape, values: [Value]) -> Bool {
 }
 
 spec fn item_numbers(item: Shape, values: [Value]) -> [Int] {
-  values.map(value => item.number_of(value))
+  claim result.size == values.size
+  claim every at in 0..values.size { result[at] == item.number_of(values[at]) }
+
+  if values.size == 0 { return [] }
+  [item.number_of(values[0])] + item_numbers(item, values[1..])
 }
 
 // Users store these numbers, so this order can't change.
@@ -153,6 +193,9 @@ spec fn Selection.has_run(self, run: Run) -> Bool {
 }
 
 spec fn selections_count(style: Style, radix: Int, min_size: Int, max_size: Int) -> Int {
+  claim radix < 0 or result >= 0
+  decreases max(max_size - min_size + 1, 0)
+
   if max_size < min_size { return 0 }
   selections_count(style, radix, min_size, max_size - 1) + style.count(radix, max_size)
 }

@@ -2,6 +2,8 @@
 //
 // As in a list, the last item counts most. The sets whose last item is below n are those that can
 // be chosen from n things, so a set's position is a sum of such counts, one for each item.
+part proofs/ranking_sets
+
 import ./binomials { Binomial, choose }
 import ./number { Number, values_of }
 
@@ -12,12 +14,18 @@ internal fn rank(items: [Number]) -> Number {
 
   last = items.last() else return Number(0)
   var position = Number(0), earlier = Binomial(last, items.size)
+  spec all = values_of(items)
   for at, item in reverse items {
+    invariant position.value() == rank_from(all, at)
+    invariant at == 0 or (earlier.k == at and all[at - 1] <= earlier.n.value())
+
+    prove at == 0 or all[at - 1] < all[at]
     earlier.lower_to(item)
     position = position.plus(earlier.count)
     if at > 0 { earlier.step_back() }
   }
 
+  proof rank_splits(all, 0)
   position
 }
 
@@ -31,12 +39,36 @@ internal fn unrank(radix: Number, size: Size, position: Number) -> List<Number> 
   var items = List.filled(size, Number(0)), rest = copy position
   var earlier = Binomial(radix.minus(Number(1)), size)
   for at in reverse 0..size {
+    invariant items.size == size
+      and position.value() == rest.value() + rank_from(values_of(items), at)
+    invariant every j in at..size {
+      items[j].value() < radix.value() and every i in at..j { items[i].value() < items[j].value() }
+    }
+
+    invariant if at == 0 {
+      rest.value() == 0
+    } else {
+      earlier.k == at
+        and rest.value() < choose(earlier.n.value() + 1, at)
+        and earlier.n.value() < radix.value()
+        and every i in at..size { earlier.n.value() < items[i].value() }
+    }
+
+    spec highest = earlier.n.value()
+    spec before = values_of(items)
     earlier.lower_to_fit(rest)
+    proof if highest < earlier.n.value() {
+      binomials.choose_grows(highest + 1, earlier.n.value(), at + 1)
+    }
+
     items[at] = earlier.n
+    proof earlier_items_add_nothing(before, values_of(items), at + 1)
+    prove rest.value() - earlier.count.value() < choose(earlier.n.value(), at)
     rest = rest.minus(earlier.count)
     if at > 0 { earlier.step_back() }
   }
 
+  proof rank_splits(values_of(items), 0)
   items
 }
 

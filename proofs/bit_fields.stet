@@ -25,11 +25,87 @@ proof fn bit_fields_have_room(shape: Shape) {
     :list(item, min_size, max_size) => {
       bit_fields_have_room(item)
       geometric_series(item.count.value(), min_size, max_size)
-      lists_have_room(item.count.value(), bit_field_size(item), min_size, max_size)
-      tag_has_room(max_size - min_size + 1, max_size * bit_field_size(item))
+      list_fields_have_room(item, min_size, max_size)
     }
-    :selection(selection) => bit_fields_have_room(selection.item)
+    :selection(Selection { style, item, min_size, max_size }) => {
+      bit_fields_have_room(item)
+      list_fields_have_room(item, min_size, max_size)
+      selections_are_lists(style, item.count.value(), min_size, max_size)
+      sets_are_masks(item.count.value(), min_size, max_size)
+    }
   }
+}
+
+proof fn list_fields_have_room(item: Shape, min_size: Size, max_size: Size) {
+  require item.count.value() <= big.power(2, bit_field_size(item)), min_size <= max_size
+
+  claim lists_count(item.count.value(), min_size, max_size)
+    <= big.power(2, list_size(item, min_size, max_size))
+
+  lists_have_room(item.count.value(), bit_field_size(item), min_size, max_size)
+  tag_has_room(max_size - min_size + 1, max_size * bit_field_size(item))
+}
+
+// There are no more sets or arrangements than there are lists.
+proof fn selections_are_lists(style: Style, radix: Int, min_size: Int, max_size: Int) {
+  require 0 < radix, 0 <= min_size, min_size - 1 <= max_size <= radix
+
+  claim selections_count(style, radix, min_size, max_size) <= lists_count(radix, min_size, max_size)
+  decreases max_size + 1
+
+  if min_size <= max_size {
+    selections_are_lists(style, radix, min_size, max_size - 1)
+    one_size_of_lists(style, radix, max_size)
+    one_more_size(radix, min_size, max_size)
+  }
+}
+
+proof fn one_more_size(radix: Int, min_size: Int, max_size: Int) {
+  require min_size <= max_size, 0 <= max_size
+
+  claim lists_count(radix, min_size, max_size)
+    == lists_count(radix, min_size, max_size - 1) + big.power(radix, max_size)
+
+  if max_size > 0 { one_more_size(radix, min_size - 1, max_size - 1) }
+}
+
+proof fn one_size_of_lists(style: Style, radix: Int, size: Int) {
+  require 0 <= size <= radix
+
+  claim style.count(radix, size) <= big.power(radix, size)
+
+  if size > 0 { one_size_of_lists(:arrangement, radix, size - 1) }
+  binomials.choices_in_every_order(radix, size)
+}
+
+// Each item is either in a set or not.
+proof fn sets_are_masks(radix: Int, min_size: Int, max_size: Int) {
+  require radix >= 0
+
+  claim selections_count(:set, radix, min_size, max_size) <= big.power(2, radix)
+  decreases radix
+
+  sets_split(radix, min_size, max_size)
+  if radix > 0 {
+    sets_are_masks(radix - 1, min_size, max_size)
+    sets_are_masks(radix - 1, min_size - 1, max_size - 1)
+  }
+}
+
+proof fn sets_split(radix: Int, min_size: Int, max_size: Int) {
+  require radix >= 0
+
+  claim selections_count(:set, radix, min_size, max_size)
+    == if radix == 0 {
+      Int(min_size <= 0 <= max_size)
+    } else {
+      selections_count(:set, radix - 1, min_size, max_size)
+        + selections_count(:set, radix - 1, min_size - 1, max_size - 1)
+    }
+
+  decreases max(max_size - min_size + 1, 0)
+
+  if min_size <= max_size { sets_split(radix, min_size, max_size - 1) }
 }
 
 proof fn fields_have_room(fields: [Field]) {

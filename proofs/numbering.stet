@@ -40,6 +40,10 @@ pub proof fn number_is_in_range(shape: Shape, value: Value) {
     }
     (:list(item, min_size, max_size), :list(values)) =>
       items_number_is_in_range(item, min_size, max_size, values)
+    (:selection(selection), :list(values)) => {
+      number_is_in_its_run(selection, values)
+      run_ends_by(selection, values.size, selection.max_size + 1)
+    }
     else => {}
   }
 }
@@ -99,6 +103,7 @@ pub proof fn number_is_unique(shape: Shape, a: Value, b: Value) {
     }
     (:list(item, min_size, _), :list(xs), :list(ys)) =>
       items_number_is_unique(item, min_size, xs, ys)
+    (:selection(selection), :list(xs), :list(ys)) => selection_number_is_unique(selection, xs, ys)
     else => {}
   }
 }
