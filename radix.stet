@@ -5,7 +5,7 @@ pub module
 
 part shapes, values, packing, unpacking, selections, ordering, storage, places, members, report
 part proofs/counting, proofs/numbering, proofs/reading, proofs/replacing, proofs/bit_fields
-part proofs/levels, proofs/selecting
+part proofs/levels, proofs/selecting, proofs/membership
 
 import big { Nat }
 import unicode
