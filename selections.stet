@@ -76,6 +76,7 @@ fn Selection.pack(self, values: [Value]) -> Number fails Mismatch {
 fn Selection.unpack(self, number: Number) -> List<Value> {
   proved require number.value() < @count_shorter(@max_size + 1)
   claim @fits(result) and @number_of(result) == number.value()
+  claim are_distinct(result)
 
   var run = @run_of(@min_size)
   while not number.is_below(run.end()) {

@@ -99,3 +99,35 @@ proof fn repeats_are_by_value(numbers: [Number]) {
     numbers[i].equals_by_value(numbers[j])
   }
 }
+
+// A set of given items can be listed in just one way, and so has just one number.
+proof fn a_set_has_one_order(selection: Selection, xs: [Value], ys: [Value]) {
+  require selection.style == :set, selection.fits(xs), selection.fits(ys)
+  require have_same_members(xs, ys)
+
+  claim xs == ys
+
+  item = selection.item
+  same_members_sorted(xs, ys, (a, b) => item.number_of(a) < item.number_of(b))
+}
+
+// Once each of a set's items is in order, sorting them gives the one reordering that fits.
+proof fn sorting_is_the_only_way(
+  selection: Selection,
+  given: [Value],
+  items: [Value],
+  ordered: [Value],
+) {
+  require selection.style == :set, selection.fits(ordered), are_distinct(items)
+  require given.size == items.size, items.size == ordered.size, have_same_members(ordered, items)
+  require every at in 0..given.size { selection.item.is_ordering(given[at], items[at]) }
+
+  claim selection.reorders(given, ordered)
+  claim every others: List<Value> {
+    if selection.fits(others) and selection.reorders(given, others) { ordered == others }
+  } by {
+    prove every at in 0..items.size { others.has(items[at]) }
+    prove every other in others { items.has(other) }
+    a_set_has_one_order(selection, ordered, others)
+  }
+}
