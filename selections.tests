@@ -119,3 +119,22 @@ test "the report names both shapes, and has a row for the item" {
     Packed, it takes 287 bits. As bit fields, it takes 398.
     """
 }
+
+test "a full set of any size is quick to describe" {
+  size = 1 << 56
+  expect set(range(1, size), size - 1, size).count == Number(u64(size + 1))
+}
+
+// Each level has just two values, so one that packed or unpacked its item twice would never end.
+test "every call works on sets and arrangements that nest 200 deep" {
+  var shape = flag(), value = Value.flag(true), item = Value.absent
+  for level in 0..200 {
+    shape = if level % 2 == 0 { set(shape, 1, 1) } else { arrangement(shape, 1, 1) }
+    (value, item) = (:list([value]), value)
+  }
+
+  expect shape.pack(value) == Number(1) and shape.unpack(Number(1)) == value
+  expect shape.put_in_order(value) == value
+  expect shape.place().has(Number(1), item) and not shape.place().has(Number(0), item)
+  expect shape.report().levels == 200
+}
