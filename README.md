@@ -46,9 +46,12 @@ A `Shape` describes a set of `Value`s. Shapes nest freely, and bounds include bo
 | `choice([label(name), case(name, shape), …])` | `:label(name)`, `:case(name, value)` | Case by case |
 | `labels([name, …])` | `:label(name)` | As listed |
 | `list(item, min_size, max_size)` | `:list([value, …])` | Shortest first, and then the first item changes fastest |
+| `arrangement(item, min_size, max_size)` | `:list([value, …])`, with no item twice | As in the plain list |
+| `set(item, min_size, max_size)` | `:list([value, …])`, with no item twice, and in the order of the items' numbers | As in the plain list |
 
-Reversed bounds, a choice with no cases and a repeated name fail with `BadShape`. A list's sizes
-have the type `Size`, so passing a negative Int panics.
+Reversed bounds, a choice with no cases and a repeated name fail with `BadShape`. So does a set or
+an arrangement whose `max_size` is above its item's count. Sizes have the type `Size`, so passing a
+negative Int panics.
 
 A value's number is its position in that order, from 0. **That order is a file format.** A number
 that you store today, as it is or as words or bytes, will read as the same value of the same shape
@@ -64,12 +67,16 @@ other values, so unpack them with the old shape and pack them with the new one.
 | `shape.bit_field_bits()` | The size as ordinary bit fields, which is a report's total |
 | `shape.pack(value)` | Returns the value's `Number`, or fails with a `Mismatch` that says where it doesn't fit |
 | `shape.unpack(number)` | Returns the value |
+| `shape.put_in_order(value)` | Returns the value with every set in order, at any depth, or fails with a `Mismatch` if that wouldn't fit. It never drops a repeat |
 | `shape.to_words(number)`, `shape.to_bytes(number)` | Writes `shape.word_count()` u64s or `shape.byte_count()` bytes, lowest first |
 | `shape.from_words(words)`, `shape.from_bytes(bytes)` | Reads those back, or fails with `WrongLength` |
 | `shape.field(name)`, `shape.place()` | Returns the `Place` of a field, or of the whole value |
 | `place.field(name)`, `.item(index)`, `.case(name)`, `.inner()` | Goes into a record, a list, a case or an optional part, or fails with `NoSuchPart` |
 | `place.get(number)` | Reads one part without unpacking the rest. It's none if this value lacks the part, as when its list is too short |
 | `place.replace(number, value)` | Returns the number with one part replaced. It fails with `Missing` if this value lacks the part, so to add one, replace the list, choice or optional part around it |
+| `place.has(number, item)` | Whether the set or arrangement there has the item |
+| `place.add(number, item)` | Returns the number with the item added, in its order in a set, and last in an arrangement |
+| `place.remove(number, item)` | Returns the number without the item. The others keep their order |
 | `shape.report()` | Returns rows for the shape and its parts, which print as the table above |
 
 Each of these that takes or reads a number fails with `TooLarge` unless it's below the count. A
@@ -78,12 +85,74 @@ Each of these that takes or reads a number fails with `TooLarge` unless it's bel
 
 In a report, "bits" is the base-2 logarithm of a part's count, so a record's is the sum of its
 fields'. "As bit fields" rounds each range, flag, tag and list length up to whole bits. There, a
-choice's cases share their room, and a list has room for its longest size.
+choice's cases share their room, and a list has room for its longest size. An arrangement takes what
+the list would. So does a set, or one bit for each of its item's values if that's fewer.
+
+`bit_field_bits` is an Int, and stops at the largest one. Only a shape whose longest value no memory
+could hold goes past that, such as a huge list of full sets. A report prints the true size, which
+each row has as the `Number` `exact_bit_field_bits`.
+
+### Sets and arrangements
+A bridge hand takes 40 bits as a set, where a list takes 75, and it can't hold a card twice. A
+shuffled deck takes 226 as an arrangement, where a list takes 297. This deals a card from a deck
+into a hand:
+
+```stet
+import local/radix { Value, field, range }
+
+fn main() {
+  card = range(0, 51)
+  game = radix.record([
+    field("deck", radix.arrangement(card, 0, 52)),
+    field("hand", radix.set(card, 0, 13)),
+  ])
+  (deck, hand) = (game.field("deck"), game.field("hand"))
+
+  // Hands aren't dealt sorted, so put this one in order before it's packed.
+  start = Value.record([:list([:int(8), :int(51), :int(20)]), :list([:int(33), :int(4)])])
+  var number = game.pack(game.put_in_order(start))
+
+  if deck.get(number) is some(:list(cards)) and cards.last() is some(top) {
+    number = hand.add(deck.remove(number, top), top)
+  }
+
+  Console.print("{game.unpack(number)}\nHolds card 20: {hand.has(number, :int(20))}")
+  Console.print("\n{game.report()}")
+}
+```
+```text
+record([list([int(8), int(51)]), list([int(4), int(20), int(33)])])
+Holds card 20: true
+
+part    shape                            values    bits  as bit fields
+deck    arrangement of 0 to 52          2.19e68  227.02            318
+deck[]  0 to 51                              52    5.70              6
+hand    set of 0 to 13          922,205,369,324   39.75             52
+hand[]  0 to 51                              52    5.70              6
+total   record of 2                     2.02e80  266.77            370
+
+Packed, it takes 267 bits. As bit fields, it takes 370.
+```
+
+`pack` refuses a wrong size or an item that doesn't fit, as it does for a list. Failing those, the
+`Mismatch`'s problem is `:repeated_item` or `:out_of_order`. In an arrangement, its path names the
+last item that repeats an earlier one. In a set, it names the last that isn't above the one just
+before, which is a repeat if they're equal.
+
+A whole set or arrangement is read and replaced like any other part, but its items have no places,
+so `.item(index)` fails with `NoSuchPart`. Use `has`, `add` and `remove`, which fail with the first
+of these that applies:
+1. `NoSuchPart`, if the place is any other kind of part, even a plain list.
+2. `TooLarge`, if the number isn't below the count.
+3. `Missing`, if this value lacks the set or arrangement.
+4. `Mismatch`, for an item that doesn't fit, for adding one that's there (`:repeated_item`), for
+   removing one that isn't (`:no_such_item`) or for going outside the sizes (`:wrong_size`).
 
 ### What a report lists
-Each field, each case that holds a value and each list's item is a part with a row. The whole
-shape's own parts are at level 1, the parts inside those are at level 2, and so on. An optional part
-adds no level. A shape that's used in several places has its parts listed in each.
+Each field, each case that holds a value and the item of each list, set or arrangement is a part
+with a row. The whole shape's own parts are at level 1, the parts inside those are at level 2, and
+so on. An optional part adds no level. A shape that's used in several places has its parts listed in
+each.
 
 A report lists whole levels, from level 1 down, and as many as fit in 10,000 rows, not counting the
 total. Level 1 is always listed, however many rows it has. A row's figures, and the totals, count
@@ -109,12 +178,36 @@ million bytes in about a minute. A list's count is worked out in full when it's 
 maximum in the billions can exhaust memory. If shapes come from outside your program, limit their
 sizes and depth first.
 
+A set or an arrangement costs more than a list. `has` unpacks all of it, and `add` and `remove` pack
+it again too. The first five rows here are from bench/main.stet, and the rest are the slowest of
+several values, timed by hand.
+
+| Shape | Bits | `pack` | `unpack` |
+|-|-:|-:|-:|
+| A set of 13 from 52 | 40 | 1 µs | 1.3 µs |
+| An arrangement of 52 from 52 | 226 | 4 µs | 3 µs |
+| A set of 0 to 1,000 from 1,000 | 1,000 | 0.2 ms | 0.2 ms |
+| An arrangement of 1,000 from 1,000 | 8,530 | 0.1 ms | 0.1 ms |
+| A set of 100 from 2^64 | 5,876 | 0.5 ms | 0.9 ms |
+| A set of 1,000 from 2^64 | 55,471 | 0.2 s | 0.3 s |
+| A set of 3,000 from 2^64 | 161,669 | 2 s | 4 s |
+| A set of 100 from 2^8,000 | 799,476 | 0.5 s | 2 s |
+| A set of 10,000 from a million | 80,786 | 4 s | 7 s |
+| A set of 0 to 100,000 from 100,000 | 100,000 | 1 s | 1 s |
+| An arrangement of 100,000 from 100,000 | 1,516,705 | 4 s | 5 s |
+
+An arrangement's time grows with the square of its size, and so does that of a set that holds a good
+share of its item's values. For a set that holds few of them, it grows with up to the cube. An item
+with very many values costs only by its bits, and not by its count. Describing either shape adds up
+the count of each size that it allows, which takes a second for the set of 0 to 100,000.
+
 A report's time and memory go with the rows that it lists, each of which holds its whole path and
 its exact count. They don't grow with the rows that it leaves out.
 
 ## What's proved
 These hold for every shape, in each call that returns or fails. The laws about several calls are in
-proved.stet. They rely on the claims of Stet's `big` package.
+proved.stet. They rely on the claims of Stet's `big` package, and `put_in_order` on those of its
+sort.
 - Each way of describing a shape, including `labels`, gives just the values in the first table, and
   refuses only what's listed under it. Fields and cases keep their names and their order.
 - `pack` accepts exactly the values that the shape describes. Each gets a number below the count,
@@ -130,30 +223,42 @@ proved.stet. They rely on the claims of Stet's `big` package.
 - `get` returns the part that the unpacked value has there, or none if it has no such part.
 - `replace` accepts any valid part in place of one that's there. The result has the new part, and
   all the others are unchanged. It refuses anything else, with `TooLarge`, `Missing` or `Mismatch`.
+- No number unpacks to a set or an arrangement with a repeat, and a set of given items has just one
+  number.
+- `put_in_order` returns a valid value that differs from the given one only in the order of its
+  sets. It fails only if there's no such value.
+- `has` says whether the unpacked value has the item. `add` and `remove` return a number whose value
+  has or lacks that item, with the other items in the same order, and every other part unchanged. An
+  arrangement's new item is its last. Each fails in just the cases that are listed above, and with
+  the first error that applies.
 - A report's packed size is the shape's, and is never more than its total as bit fields.
 - A report has as many rows as its first `levels` levels have parts, and those are the most levels
   that fit in 10,000 rows, or just level 1. It says that parts are left out exactly when there are
   deeper ones. What's in each row is only tested.
-- Describing a shape, finding a part's place, `pack`, `unpack`, `get`, `replace` and the four calls
-  that write and read words and bytes always end, and don't panic, given enough memory and stack.
-  So do making and printing a report, but for one check at run time, that a size as bit fields is
-  below 2^63. Making a report doesn't recurse, so no depth of shape runs it out of stack. Nothing is
-  proved about how long a call takes.
+- Describing a shape, finding a part's place, `pack`, `unpack`, `put_in_order`, `get`, `replace`,
+  `has`, `add`, `remove` and the four calls that write and read words and bytes always end, and
+  don't panic, given enough memory and stack. So do making and printing a report. Making a report
+  doesn't recurse, so no depth of shape runs it out of stack. Nothing is proved about how long a
+  call takes.
 
 Two things are proved only against a formula, and it's tested that the formula says what this page
 does. The tests use a plain model (model.tests) on generated shapes.
-- **The order of the numbers** (packing.stet). The model lists every value of a small shape, and
-  counts them for a large one. That `labels` numbers its names as they're listed is proved outright.
+- **The order of the numbers** (packing.stet and selections.stet). The model lists every value of a
+  small shape, and counts them for a large one. That `labels` numbers its names as they're listed is
+  proved outright.
 - **The size as bit fields** (report.stet). The model works out how many bits each value would fill,
   and takes the most.
 
 These are only tested:
 - The order, paths and figures of a report's rows, which are compared with the model's, and the text
   that it prints.
-- That one stored number, which uses every kind of shape, still reads as the same value.
+- That two stored numbers, which between them use every kind of shape, still read as the same
+  values.
+- That large sets and arrangements are quick, and so are those of an item with very many values.
 - That a report is quick however many rows it leaves out, on shapes with 2^64 paths and with 400
   million parts in one level.
 - What an error holds and says, such as a `Mismatch`'s path or which `BadShape` it is, and how a
   `Value` or a `Number` prints.
 
-`stet test --scripts` also runs the example above in a new project, and a list of a million items.
+`stet test --scripts` also runs the examples above in a new project, a list of a million items, and
+large sets and arrangements.
