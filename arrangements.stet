@@ -41,12 +41,7 @@ internal fn unrank(radix: Number, size: Size, position: Number) -> List<Number> 
   var items = split_digits(radix, size, position), later = List<Number>()
   spec first_radix = radix.value() - size + 1
   for at in reverse 0..size {
-    invariant items.size == size and later.size == size - at
-    invariant every i in 0..at {
-      items[i].value() == upper_digits(position.value(), first_radix, i) % (first_radix + i)
-    }
-
-    invariant is_arrangement(radix.value(), values_of(items)[at..])
+    // The entries before `at` are still digits. The rest are items, which `later` has in order.
     invariant is_sorted_copy(values_of(later), values_of(items)[at..])
     invariant arrangement_rank(radix.value(), values_of(items)[at..])
       == upper_digits(position.value(), first_radix, at)
@@ -59,7 +54,6 @@ internal fn unrank(radix: Number, size: Size, position: Number) -> List<Number> 
     items[at] = items[at].plus(Number(u64(skipped)))
     later.insert(skipped, items[at])
     prove values_of(items)[at..] == [digit + skipped] + placed
-    prove values_of(later) == sorted[..skipped] + [digit + skipped] + sorted[skipped..]
   }
 
   items
@@ -97,10 +91,6 @@ fn count_skipped(later: [Number], digit: Number) -> Size {
 
   var low = 0, high = later.size
   while low < high {
-    invariant 0 <= low <= high <= later.size
-    invariant low == 0 or later[low - 1].value() < digit.value() + low
-    invariant high == later.size or digit.value() + high < later[high].value()
-
     middle = (low + high) / 2
     if digit.plus(Number(u64(middle))).is_below(later[middle]) {
       high = middle

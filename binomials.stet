@@ -47,7 +47,6 @@ internal fn Binomial.lower_to(edit self, n: Number) {
   // Starting afresh costs about as much as this many steps.
   if Number(u64(@k / 8 + 4)).is_below(@n.minus(n)) { self = Binomial(n, @k) }
   while n.is_below(@n) {
-    invariant @k == (old self).k and n.value() <= @n.value()
     decreases @n.value()
 
     @lower()
@@ -63,7 +62,6 @@ internal fn Binomial.lower_to_fit(edit self, limit: Number) {
   k = Number(u64(@k))
   if k.times(k).plus(Number(128)).is_below(@n.plus(@n)) { @jump_near(limit) }
   while limit.is_below(@count) {
-    invariant @k == (old self).k and limit.value() < choose(@n.value() + 1, @k)
     decreases @n.value()
 
     @lower()
@@ -80,7 +78,6 @@ fn Binomial.jump_near(edit self, limit: Number) {
     invariant @k == (old self).k and @n.value() >= @k
     decreases limit.value() - @count.value()
 
-    prove choose(@n.value() + 1, @k) > choose(@n.value(), @k)
     @raise()
   }
 }

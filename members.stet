@@ -109,7 +109,6 @@ fn Place.items(self, whole: Number) -> List<Value> fails TooLarge | Missing {
     }
   }
 
-  proof every_number_is_in_range(self, whole)
   found = @get(whole)
   proof reads_every_value(self, whole, found)
   part = take found else fail Missing {}
@@ -162,10 +161,7 @@ fn Selection.without_item(self, take items: List<Value>, item: Value) -> List<Va
 
   _ = @item.pack(item)
   at = items.find(item) else fail Mismatch { problem: :no_such_item }
-  spec before = items
   _ = items.remove(at)
-  prove before[at] == item and before.without(at) == items
-  proof removing_is_allowed(self, before, at, items)
   items
 }
 

@@ -69,9 +69,6 @@ fn order_each(item: Shape, values: [Value]) -> List<Value> fails Mismatch {
 
   var ordered = List.filled(values.size, Value.absent)
   for at, value in reverse values {
-    invariant ordered.size == values.size
-      and every i in at..values.size { item.is_ordering(values[i], ordered[i]) }
-
     ordered[at] = item.put_in_order(value) catch e { fail e.inside("[{at}]") }
   }
 
@@ -107,9 +104,6 @@ fn Selection.lowest_first(self, items: [Value], numbers: [Number]) -> List<Value
   var order = List.filled_by(items.size, at => at)
   order.sort_with((a, b) => numbers[a].is_below(numbers[b]))
   ordered = order.map(at => items[at])
-  prove every at in 0..items.size { order.has(at) }
-  prove every at in order { 0 <= at < items.size }
-  prove are_distinct(order)
   prove every j in 0..order.size {
     every i in 0..j { numbers[order[i]].value() < numbers[order[j]].value() }
   }

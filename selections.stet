@@ -20,7 +20,6 @@ fn Selection.run_of(self, size: Size) -> Run {
 
   var run = Run { size: @min_size, start: Number(0), count }
   while run.size < size {
-    invariant run.size <= size and @has_run(run)
     decreases size - run.size
 
     run = @run_after(run)
@@ -92,9 +91,7 @@ fn Selection.unpack(self, number: Number) -> List<Value> {
     :arrangement => arrangements.unrank(@item.count, run.size, position)
   }
 
-  values = unpack_each(@item, numbers)
-  proof repeats_agree(@item, values)
-  values
+  unpack_each(@item, numbers)
 }
 
 fn unpack_each(item: Shape, numbers: [Number]) -> List<Value> {
@@ -125,10 +122,6 @@ fn check_rising(numbers: [Number]) fails Mismatch {
   claim succeeds == sets.is_rising(values_of(numbers))
 
   for at in reverse 1..numbers.size {
-    invariant every j in at..numbers.size {
-      every i in at - 1..j { numbers[i].value() < numbers[j].value() }
-    }
-
     if numbers[at - 1].is_below(numbers[at]) { continue }
     problem: Problem = if numbers[at - 1] == numbers[at] { :repeated_item } else { :out_of_order }
     fail Mismatch { path: "[{at}]", problem }

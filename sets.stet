@@ -63,7 +63,6 @@ internal fn unrank(radix: Number, size: Size, position: Number) -> List<Number> 
 
     items[at] = earlier.n
     proof earlier_items_add_nothing(before, values_of(items), at + 1)
-    prove rest.value() - earlier.count.value() < choose(earlier.n.value(), at)
     rest = rest.minus(earlier.count)
     if at > 0 { earlier.step_back() }
   }

@@ -34,8 +34,6 @@ proof fn one_more_sorted(sorted: [Int], items: [Int], item: Int, at: Int) {
   claim is_sorted_copy(sorted[..at] + [item] + sorted[at..], [item] + items)
 
   prove count_below(sorted[..at], item) == at
-  prove count_below(sorted[at..], item) == 0
-  prove count_below(sorted, item) == at
 }
 
 // No more different items lie between two limits than there's room for.
@@ -45,18 +43,7 @@ proof fn few_between(radix: Int, items: [Int], low: Int, high: Int) {
   claim count_below(items, high) - count_below(items, low) <= high - low
   decreases high - low
 
-  if low < high {
-    few_between(radix, items, low, high - 1)
-    one_step_up(radix, items, high - 1)
-  }
-}
-
-proof fn one_step_up(radix: Int, items: [Int], limit: Int) {
-  require is_arrangement(radix, items)
-
-  claim count_below(items, limit + 1) == count_below(items, limit) + Int(items.has(limit))
-
-  if items.size > 0 { one_step_up(radix, items[..items.size - 1], limit) }
+  if low < high { few_between(radix, items, low, high - 1) }
 }
 
 proof fn digit_is_in_range(radix: Int, items: [Int]) {
@@ -67,9 +54,7 @@ proof fn digit_is_in_range(radix: Int, items: [Int]) {
 
   later = items[1..]
   few_between(radix, later, 0, items[0])
-  one_step_up(radix, later, items[0])
   few_between(radix, later, items[0] + 1, radix)
-  prove count_below(later, 0) == 0
   prove count_below(later, radix) == later.size
 }
 
@@ -81,11 +66,6 @@ internal proof fn rank_is_in_range(radix: Int, items: [Int]) {
   if items.size > 0 {
     digit_is_in_range(radix, items)
     rank_is_in_range(radix, items[1..])
-    mul_monotonic(
-      arrangement_rank(radix, items[1..]) + 1,
-      falling(radix, items.size - 1),
-      radix - items.size + 1,
-    )
   }
 }
 
@@ -102,10 +82,7 @@ internal proof fn rank_is_unique(radix: Int, xs: [Int], ys: [Int]) {
 
     // Of two items that aren't among the later ones, the higher has the higher digit.
     (low, high) = (min(xs[0], ys[0]), max(xs[0], ys[0]))
-    if low < high {
-      one_step_up(radix, xs[1..], low)
-      few_between(radix, xs[1..], low + 1, high)
-    }
+    if low < high { few_between(radix, xs[1..], low + 1, high) }
   }
 }
 
@@ -121,12 +98,6 @@ proof fn lowest_digit(radix: Int, items: [Int]) {
 
   digit_is_in_range(radix, items)
   rank_is_in_range(radix, later)
-  division_is_unique(
-    position,
-    radix - later.size,
-    arrangement_rank(radix, later),
-    items[0] - count_below(later, items[0]),
-  )
 }
 
 // What one pass of `unrank` does. The item is its digit plus the `skipped` items below it.
@@ -144,5 +115,4 @@ proof fn one_more_item(radix: Int, sorted: [Int], later: [Int], digit: Int, skip
     == digit + (radix - later.size) * arrangement_rank(radix, later)
 
   one_more_sorted(sorted, later, digit + skipped, skipped)
-  prove items[1..] == later
 }

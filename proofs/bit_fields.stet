@@ -29,7 +29,7 @@ proof fn bit_fields_have_room(shape: Shape) {
     }
     :selection(Selection { style, item, min_size, max_size }) => {
       bit_fields_have_room(item)
-      list_fields_have_room(item, min_size, max_size)
+      list_fields_have_room(item, min_size, max_size)  // The plain list has room for all of them.
       selections_are_lists(style, item.count.value(), min_size, max_size)
       sets_are_masks(item.count.value(), min_size, max_size)
     }

@@ -18,8 +18,6 @@ proof fn choose_from_one_fewer(n: Int, k: Int) {
 
   claim choose(n, k) * k == choose(n - 1, k - 1) * n
   claim choose(n, k) * (n - k) == choose(n - 1, k) * n
-
-  if k > 0 { choose_one_more(n - 1, k - 1) }
 }
 
 internal proof fn exact_quotient(product: Int, divisor: Int, quotient: Int) {

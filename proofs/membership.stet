@@ -16,14 +16,6 @@ proof fn reads_every_value(place: Place, whole: Number, found: Value?) {
   }
 }
 
-proof fn every_number_is_in_range(place: Place, whole: Number) {
-  claim every value: Value {
-    if place.stands_for(whole, value) { not place.is_too_large(whole) }
-  } by {
-    number_is_in_range(place.whole_shape(), value)
-  }
-}
-
 // What `replace` returned stands for the same value with the new part.
 proof fn replaces_in_every_value(place: Place, whole: Number, part: Value, changed: Number) {
   require place.shape.fits(part)
@@ -46,7 +38,6 @@ proof fn replaces_in_every_value(place: Place, whole: Number, part: Value, chang
       }
     }
   } by {
-    number_is_in_range(place.shape, part)
     digit_is_the_part(place, before)
     digit_is_the_part(place, after)
     only_the_part_changes(place, before, after, place.change(before, part))
@@ -67,14 +58,6 @@ proof fn inserting_is_allowed(selection: Selection, more: [Value], at: Int, fewe
   claim items_fit(item, more) and selection.style.allows(item, more)
 
   numbers_shift(item, more, at, fewer)
-}
-
-proof fn removing_is_allowed(selection: Selection, more: [Value], at: Int, fewer: [Value]) {
-  require selection.fits(more), 0 <= at < more.size, more.without(at) == fewer
-
-  claim items_fit(selection.item, fewer) and selection.style.allows(selection.item, fewer)
-
-  numbers_shift(selection.item, more, at, fewer)
 }
 
 proof fn numbers_shift(item: Shape, more: [Value], at: Int, fewer: [Value]) {

@@ -42,7 +42,7 @@ pub proof fn number_is_in_range(shape: Shape, value: Value) {
       items_number_is_in_range(item, min_size, max_size, values)
     (:selection(selection), :list(values)) => {
       number_is_in_its_run(selection, values)
-      run_ends_by(selection, values.size, selection.max_size + 1)
+      run_ends_by(selection, values.size, selection.max_size + 1)  // That's the count.
     }
     else => {}
   }

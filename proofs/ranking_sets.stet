@@ -34,6 +34,8 @@ internal proof fn rank_is_in_range(radix: Int, items: [Int]) {
 
   if items.last() is some(last) {
     rank_is_in_range(last, items[..items.size - 1])
+
+    // So the set is among those that can be chosen from the numbers up to its last item.
     binomials.choose_grows(last + 1, radix, items.size)
   }
 }

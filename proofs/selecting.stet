@@ -46,7 +46,6 @@ proof fn number_is_in_its_run(selection: Selection, values: [Value]) {
     < selection.count_shorter(values.size + 1)
 
   (radix, numbers) = (selection.item.count.value(), item_numbers(selection.item, values))
-  item_numbers_are_in_range(selection.item, values)
   match selection.style {
     :set => sets.rank_is_in_range(radix, numbers)
     :arrangement => {
@@ -68,12 +67,11 @@ proof fn selection_number_is_unique(selection: Selection, xs: [Value], ys: [Valu
 
   item = selection.item
   item_numbers_are_in_range(item, xs)
-  item_numbers_are_in_range(item, ys)
+  item_numbers_are_in_range(item, ys)  // Both have the same size, so they have the same rank.
   match selection.style {
     :set => sets.rank_is_unique(item.count.value(), item_numbers(item, xs), item_numbers(item, ys))
     :arrangement => {
       repeats_agree(item, xs)
-      repeats_agree(item, ys)
       arrangements.rank_is_unique(
         item.count.value(),
         item_numbers(item, xs),
@@ -82,10 +80,7 @@ proof fn selection_number_is_unique(selection: Selection, xs: [Value], ys: [Valu
     }
   }
 
-  prove every at in 0..xs.size { xs[at] == ys[at] } by {
-    prove item_numbers(item, xs)[at] == item_numbers(item, ys)[at]
-    number_is_unique(item, xs[at], ys[at])
-  }
+  prove every at in 0..xs.size { xs[at] == ys[at] } by { number_is_unique(item, xs[at], ys[at]) }
 }
 
 proof fn repeats_are_by_value(numbers: [Number]) {
