@@ -1,10 +1,10 @@
 # Notes
 
 ## Open questions about the spec
-- Should `bit_field_bits` become a `Number`? A full set has one value but takes bits as bit fields,
-  so a shape can now take 2^63 or more, and it still has to have a report. To keep callers' code
-  working, `bit_field_bits` is still an Int, which stops at the largest. A report prints the true
-  size, and each row has it as `exact_bit_field_bits`.
+- Should `ranges` accept ranges that overlap, such as 1 to 5 and 5 to 9? The ticket doesn't list
+  them as a bad shape, but adding up their sizes would give 5 two numbers, against rules 1 and 2. So
+  they're refused. They could be accepted later, with a shared integer counted only in the first
+  range that has it, and no stored number would change.
 
 ## Rules that must always hold
 1. Every valid value has exactly one number, and unpacking that number gives the value back.
@@ -25,6 +25,7 @@
 11. Adding or removing an item changes only that. The other items, and every other part, stay as
     they were.
 12. Putting a value in order changes only the order of its sets' items, and never drops a repeat.
+13. An integer in a gap between a shape's ranges is never packed, and no number unpacks to one.
 
 ## Other rules
 - Lists have no size limit, and nor do sets and arrangements, but for their item's count. README.md
@@ -33,6 +34,11 @@
 - Replacing a missing part, such as an item past a list's end, fails, since making room for it would
   change more than that one field.
 - A range's bounds are Ints, so the widest range has 2^64 values.
+- Ranges that only touch, such as 1 to 5 and 6 to 9, are accepted, and a report counts them as two.
+  It writes their number without commas, as in "10000 ranges", as it does a record's.
+- Of several faults in a list of ranges, the first reversed range is reported. Failing that, an
+  overlap is reported by the lowest integer that two ranges share.
+- With two or more ranges, an integer below or above them all is the same mismatch as one in a gap.
 - A shape with one value takes no bits, words or bytes.
 - Any text can be a name. Paths in errors and reports are for people, and are never parsed.
 - If several parts of a record or a list don't fit, the `Mismatch` names the last of them.
