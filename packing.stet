@@ -13,6 +13,7 @@ pub fn Shape.pack(self, value: Value) -> Number fails Mismatch {
       if n < low or n > high { fail Mismatch { problem: :out_of_range(n, low, high) } }
       Number(u64(i128(n) - low))
     }
+    (:ranges(several), :int(n)) => several.pack(n)
     (:flag, :flag(is_set)) => Number(if is_set { 1 } else { 0 })
     (:optional(_), :absent) => Number(0)
     (:optional(inner), :present(held)) => inner.pack(held).plus(Number(1))
@@ -86,6 +87,7 @@ fn check_size(size: Size, min_size: Size, max_size: Size) fails Mismatch {
 pub spec fn Shape.number_of(self, value: Value) -> Int {
   match (@kind, value) {
     (:range(low, _), :int(n)) => n - low
+    (:ranges(several), :int(n)) => ranges_number(several.bounds, n)
     (:flag, :flag(true)) => 1
     (:optional(inner), :present(held)) => 1 + inner.number_of(held)
     (:record(fields), :record(values)) => fields_number(fields, values)

@@ -3,7 +3,8 @@
 
 pub module
 
-part shapes, values, packing, unpacking, selections, ordering, storage, places, members, report
+part shapes, values, packing, unpacking, ranges, selections, ordering, storage, places, members
+part report
 part proofs/counting, proofs/numbering, proofs/reading, proofs/replacing, proofs/bit_fields
 part proofs/levels, proofs/selecting, proofs/membership
 

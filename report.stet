@@ -62,6 +62,7 @@ pub fn Shape.report(self) -> Report {
 // The size with ordinary bit fields, where each range, flag, tag and list length is rounded up to
 // whole bits. A choice's cases share their room, and a list has room for its longest size. So do
 // an arrangement and a set, but a set takes one bit for each of its item's values if that's fewer.
+// Several ranges take what one range from their lowest integer to their highest would.
 //
 // A size of 2^63 or more is given as the largest Int, and a report has it exactly. Only a shape
 // whose longest value no memory could hold is that large, such as a huge list of full sets.
@@ -187,7 +188,7 @@ fn Shape.parts(self, limit: Size = Size.max_items()) -> List<Field> {
     invariant identical(parts_of(kind), parts_of(@kind))
 
     match kind {
-      :range(_, _) | :flag => return []
+      :range(_, _) | :ranges(_) | :flag => return []
       :optional(inner) => kind = inner.kind
       :record(fields) => return copy fields.first_items(limit)
       :choice(choice) => return payload_parts(choice.cases, limit)
@@ -217,6 +218,7 @@ fn Shape.description(self) -> Text {
   loop {
     match kind {
       :range(low, high) => return prefix + bounds_text(low, high)
+      :ranges(several) => return "{prefix}{several.bounds.size} ranges"
       :flag => return "{prefix}flag"
       :optional(inner) => {
         prefix.add("optional ")
@@ -264,7 +266,7 @@ spec fn parts_of(kind: Kind) -> [Field] {
   claim result.size <= Size.max_items()
 
   match kind {
-    :range(_, _) | :flag => []
+    :range(_, _) | :ranges(_) | :flag => []
     :optional(inner) => parts_of(inner.kind)
     :record(fields) => fields
     :choice(choice) => payloads(choice.cases)
@@ -296,6 +298,7 @@ spec fn bit_field_size(shape: Shape) -> Int {
 
   match shape.kind {
     :range(low, high) => big.bit_size(high - low)
+    :ranges(several) => big.bit_size(highest_of(several.bounds) - lowest_of(several.bounds))
     :flag => 1
     :optional(inner) => 1 + bit_field_size(inner)
     :record(fields) => fields_size(fields)

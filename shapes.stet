@@ -12,6 +12,7 @@ pub type Shape { kind: Frozen<Kind>, pub readonly count: Number, unpacked_bits: 
 
 type Kind =
   | range(Int, Int)
+  | ranges(Ranges)
   | flag
   | optional(Shape)
   | record(List<Field>)
@@ -33,12 +34,15 @@ type Choice { cases: List<Case>, starts: List<Number>, positions: Map<Text, Size
   claim every name, at in @positions { at < @cases.size and @cases[at].name == name }
 
 // Why a description was refused. A shape needs at least one value, a name has to pick out just one
-// field or case, and a set or an arrangement needs enough items to fill it.
+// field or case, an integer can be in only one range, and a set or an arrangement needs enough
+// items to fill it.
 pub type BadShape =
   | reversed_bounds(Int, Int)
   | no_cases
   | repeated_name(Text)
   | too_few_items(item_count: Number, max_size: Size)
+  | no_ranges
+  | overlapping_ranges(shared: Int)
 
 pub BadShape is Shown {
   fn text(self) -> Text {
@@ -48,6 +52,8 @@ pub BadShape is Shown {
       :repeated_name(name) => "the name \"{name}\" is used twice"
       :too_few_items(item_count, max_size) =>
         "the greatest size {max_size} is above the item's count {item_count}"
+      :no_ranges => "a list of ranges needs at least one"
+      :overlapping_ranges(shared) => "{shared} is in more than one range"
     }
   }
 }
@@ -68,6 +74,24 @@ pub fn range(low: Int, high: Int) -> Shape fails BadShape {
   last = u64(i128(high) - low)
   count = Number(last).plus(Number(1))
   Shape { kind: Frozen.of(:range(low, high)), count, unpacked_bits: bits_to_hold(last) }
+}
+
+// The integers in any of several ranges, each given as `(low, high)` and including both. They're
+// numbered range by range, in the order given, and no two ranges may overlap.
+pub fn ranges(bounds: [(Int, Int)]) -> Shape fails BadShape {
+  if bounds.is_empty() { fail :no_ranges }
+  if bounds is [(low, high)] { return range(low, high) }
+
+  var starts = List<Number>(), count = Number(0)
+  for (low, high) in bounds {
+    starts.push(count)
+    count = count.plus(range(low, high).count)
+  }
+
+  lowest_first = sort_ranges(bounds)
+  span = range(bounds[lowest_first[0]].0, bounds[lowest_first[bounds.size - 1]].1)
+  kind = Kind.ranges(Ranges { bounds: copy bounds, starts, lowest_first })
+  Shape { kind: Frozen.of(kind), count, unpacked_bits: span.unpacked_bits }
 }
 
 // False or true.
@@ -344,6 +368,7 @@ fn payload_bits(cases: [Case]) -> Number {
 spec fn count_of(kind: Kind) -> Int {
   match kind {
     :range(low, high) => high - low + 1
+    :ranges(several) => ranges_count(several.bounds)
     :flag => 2
     :optional(inner) => 1 + inner.count.value()
     :record(fields) => fields_count(fields)

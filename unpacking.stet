@@ -32,6 +32,7 @@ fn Shape.value_at(self, number: Number) -> Value {
       offset = number.to_u64() else panic("a range's numbers fit in a word")
       :int(Int(i128(low) + offset))
     }
+    :ranges(several) => :int(several.unpack(number))
     :flag => :flag(not number.is_zero())
     :optional(inner) => {
       if number.is_zero() { :absent } else { :present(inner.value_at(number.minus(Number(1)))) }

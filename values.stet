@@ -40,6 +40,7 @@ pub type Problem =
   | repeated_item
   | out_of_order
   | no_such_item
+  | in_no_range(found: Int)
 
 pub Mismatch is Shown {
   fn text(self) -> Text {
@@ -53,6 +54,7 @@ pub Mismatch is Shown {
       :repeated_item => "the item is there already"
       :out_of_order => "the item is out of order"
       :no_such_item => "the item isn't there"
+      :in_no_range(found) => "expected an integer in one of the ranges, but found {found}"
     }
 
     if @path.is_empty() { reason } else { "{@path}: {reason}" }
@@ -74,6 +76,7 @@ fn bounds_text(low: Int, high: Int) -> Text {
 
 table Kind.noun(self) -> Str {
   :range(_, _)   => "an integer"
+  :ranges(_)     => "an integer"
   :flag          => "a flag"
   :optional(_)   => "an optional part"
   :record(_)     => "a record"
@@ -87,6 +90,7 @@ table Kind.noun(self) -> Str {
 pub spec fn Shape.fits(self, value: Value) -> Bool {
   match (@kind, value) {
     (:range(low, high), :int(n)) => low <= n <= high
+    (:ranges(several), :int(n)) => in_any_range(several.bounds, n)
     (:flag, :flag(_)) => true
     (:optional(_), :absent) => true
     (:optional(inner), :present(held)) => inner.fits(held)

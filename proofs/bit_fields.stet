@@ -15,7 +15,7 @@ proof fn bit_fields_have_room(shape: Shape) {
 
   match shape.kind {
     :range(low, high) => big.bit_size_upper_bound(high - low)
-    :flag => {}
+    :ranges(_) | :flag => {}
     :optional(inner) => bit_fields_have_room(inner)
     :record(fields) => fields_have_room(fields)
     :choice(choice) => {
