@@ -7,6 +7,7 @@ import ./radix { Place, Shape, Value }
 // A field or a case is named after its position.
 pub type Plan =
   | range(Int, Int)
+  | ranges(List<(Int, Int)>)
   | flag
   | optional(Plan)
   | record(List<Plan>)
@@ -20,6 +21,7 @@ pub fn name_of(at: Int) -> Text { "n{at}" }
 pub fn build(plan: Plan) -> Shape fails radix.BadShape {
   match plan {
     :range(low, high) => radix.range(low, high)
+    :ranges(bounds) => radix.ranges(bounds)
     :flag => radix.flag()
     :optional(inner) => radix.optional(build(inner))
     :record(fields) =>
@@ -41,6 +43,7 @@ pub fn build(plan: Plan) -> Shape fails radix.BadShape {
 pub fn all_values(plan: Plan) -> List<Value> {
   match plan {
     :range(low, high) => List.filled_by(high - low + 1, at => Value.int(low + at))
+    :ranges(bounds) => bounds.flat_map(((low, high)) => all_values(:range(low, high)))
     :flag => [:flag(false), :flag(true)]
     :optional(inner) => [Value.absent] + all_values(inner).map(held => Value.present(held))
     :record(fields) => combinations(fields).map(values => Value.record(values))
@@ -92,6 +95,7 @@ fn combinations(parts: [Plan]) -> List<List<Value>> {
 pub fn count(plan: Plan) -> Nat {
   match plan {
     :range(low, high) => distance(low, high).add(Nat.from_u64(1))
+    :ranges(bounds) => sum_over(0, bounds.size - 1, at => count(:range(bounds[at].0, bounds[at].1)))
     :flag => Nat.from_u64(2)
     :optional(inner) => count(inner).add(Nat.from_u64(1))
     :record(fields) => {
@@ -153,6 +157,10 @@ fn distance(low: Int, high: Int) -> Nat { Nat.from_u64(u64(i128(high) - low)) }
 pub fn position(plan: Plan, value: Value) -> Nat {
   match (plan, value) {
     (:range(low, _), :int(n)) => distance(low, n)
+    (:ranges(bounds), :int(n)) => {
+      at = bounds.find_where(((low, high)) => low <= n <= high) else panic("a range has it")
+      count(:ranges(copy bounds[..at])).add(distance(bounds[at].0, n))
+    }
     (:flag, :flag(is_set)) => Nat.from_u64(u64(Int(is_set)))
     (:optional(_), :absent) => Nat.zero()
     (:optional(inner), :present(held)) => position(inner, held).add(Nat.from_u64(1))
@@ -203,6 +211,10 @@ fn weighted_sum(parts: [Plan], values: [Value]) -> Nat {
 pub fn written_bits(plan: Plan, value: Value) -> Int {
   match (plan, value) {
     (:range(_, _), _) | (:flag, _) => whole_bits(count(plan))
+    (:ranges(bounds), _) => {
+      ends = bounds.flat_map(((low, high)) => [low, high]).sorted()
+      written_bits(:range(ends[0], ends[ends.size - 1]), value)
+    }
     (:optional(_), :absent) => 1
     (:optional(inner), :present(held)) => 1 + written_bits(inner, held)
     (:record(fields), :record(values)) =>
@@ -237,6 +249,7 @@ fn most_bits(plan: Plan) -> Int { written_bits(plan, longest_value(plan)) }
 pub fn longest_value(plan: Plan) -> Value {
   match plan {
     :range(_, high) => :int(high)
+    :ranges(bounds) => :int(bounds[0].1)
     :flag => :flag(true)
     :optional(inner) => :present(longest_value(inner))
     :record(fields) => :record(fields.map(field => longest_value(field)))
@@ -282,25 +295,40 @@ pub fn large_plan(edit rng: Rng) -> Plan {
 }
 
 fn draw_plan(edit rng: Rng, depth: Int, width: Int, ranges: [(Int, Int)]) -> Plan {
-  match if depth == 0 { rng.below(3) } else { rng.below(14) } {
+  match if depth == 0 { rng.below(4) } else { rng.below(15) } {
     0 | 1 => {
       (low, high) = ranges[rng.below(ranges.size)]
       :range(low, high)
     }
     2 => :flag
-    3 | 4 => :optional(draw_plan(edit rng, depth - 1, width, ranges))
-    5 | 6 => :record(
+    3 => draw_ranges(edit rng, ranges[rng.below(ranges.size)], width)
+    4 | 5 => :optional(draw_plan(edit rng, depth - 1, width, ranges))
+    6 | 7 => :record(
       List.filled_by(rng.below(width + 1), _ => draw_plan(edit rng, depth - 1, width, ranges))
     )
-    7 | 8 => :choice(List.filled_by(1 + rng.below(width), _ => {
+    8 | 9 => :choice(List.filled_by(1 + rng.below(width), _ => {
       if rng.below(3) == 0 { none } else { some(draw_plan(edit rng, depth - 1, width, ranges)) }
     }))
-    9 | 10 => {
+    10 | 11 => {
       max_size = rng.below(width + 1)
       :list(draw_plan(edit rng, depth - 1, width, ranges), rng.below(max_size + 1), max_size)
     }
     else => draw_selection(edit rng, draw_plan(edit rng, depth - 1, width, ranges), width)
   }
+}
+
+// Cuts a range into at most `width` pieces, with or without gaps, and shuffles them.
+fn draw_ranges(edit rng: Rng, whole: (Int, Int), width: Int) -> Plan {
+  var pieces = List<(Int, Int)>(), low = whole.0
+  while pieces.size < width - 1 and low < whole.1 {
+    high = draw_int(edit rng, low, whole.1 - 1)
+    pieces.push((low, high))
+    low = draw_int(edit rng, high + 1, whole.1)
+  }
+
+  pieces.push((low, whole.1))
+  rng.shuffle(edit pieces)
+  :ranges(pieces)
 }
 
 // A set or an arrangement of `item`, with at most `width` items.
@@ -315,12 +343,18 @@ pub fn draw_selection(edit rng: Rng, item: Plan, width: Int) -> Plan {
   }
 }
 
-// It leans toward the ends of ranges, where carries and borrows happen.
+// It leans toward the ends of the range, where carries and borrows happen.
+fn draw_int(edit rng: Rng, low: Int, high: Int) -> Int {
+  between = Int(low + (i128(high) - low) * rng.below(1 << 30) / (1 << 30))
+  [low, high, between][rng.below(3)]
+}
+
 pub fn draw_value(edit rng: Rng, plan: Plan) -> Value {
   match plan {
-    :range(low, high) => {
-      between = Int(low + (i128(high) - low) * rng.below(1 << 30) / (1 << 30))
-      :int([low, high, between][rng.below(3)])
+    :range(low, high) => :int(draw_int(edit rng, low, high))
+    :ranges(bounds) => {
+      (low, high) = bounds[rng.below(bounds.size)]
+      :int(draw_int(edit rng, low, high))
     }
     :flag => :flag(rng.below(2) == 1)
     :optional(inner) => if rng.below(4) == 0 {
@@ -475,7 +509,7 @@ pub fn deepest_level(parts: [(List<Turn>, Plan)]) -> Int {
 
 fn turns_from(plan: Plan) -> List<(Turn, Plan)> {
   match plan {
-    :range(_, _) | :flag => []
+    :range(_, _) | :ranges(_) | :flag => []
     :optional(inner) => [(Turn.inner, inner)]
     :record(fields) => List.filled_by(fields.size, at => (Turn.field(at), fields[at]))
     :choice(cases) => {

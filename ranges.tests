@@ -1,3 +1,6 @@
+import random
+import ./model
+
 fn status() -> Shape { ranges([(200, 206), (300, 308), (400, 417), (500, 505)]) }
 
 fn scattered() -> Shape { ranges([(1, 5), (99, 99), (-3, -1)]) }
@@ -122,4 +125,30 @@ test "a shape can have 10,000 ranges" {
   expect_number(shape, 99_992, 29_999)
   expect_in_no_range(shape, 50_003)
   expect shape.report().whole.description == "10000 ranges"
+}
+
+// These are drawn with no care for overlaps, and then every integer near them is tried.
+test "ranges are refused if an integer repeats, and otherwise pack just their own" (seed: u64) {
+  var rng = random.new(seed)
+  bounds = List.filled_by(2 + rng.below(5), _ => {
+    low = rng.below(40) - 20
+    (low, low + rng.below(5))
+  })
+
+  values = model.all_values(:ranges(bounds))
+  nearby = List.filled_by(50, at => at - 25)
+  if nearby.first_where(n => values.count(value => value == :int(n)) > 1) is some(shared) {
+    expect ranges(bounds) fails :overlapping_ranges(shared)
+    return
+  }
+
+  shape = ranges(bounds)
+  expect shape.count == Number(u64(values.size))
+  for n in nearby {
+    if values.find(:int(n)) is some(at) {
+      expect_number(shape, n, u64(at))
+    } else {
+      expect_in_no_range(shape, n)
+    }
+  }
 }

@@ -99,3 +99,16 @@ test "a number that was stored with sets and arrangements still reads as the sam
   expect shape.unpack(shape.from_words(words)) == value
   expect shape.to_words(shape.pack(value)) == words
 }
+
+test "a number that was stored with several ranges still reads as the same value" {
+  shape = record([
+    field("status", ranges([(200, 206), (300, 308), (400, 417), (500, 505)])),
+    field("codes", set(ranges([(1, 5), (99, 99), (-3, -1)]), 0, 2)),
+    field("wide", ranges([(0, Int.max_value()), (Int.min_value(), -1)])),
+  ])
+
+  value = Value.record([:int(404), :list([:int(99), :int(-2)]), :int(-2)])
+  words: List<u64> = [18446744073709549396, 1839]
+  expect shape.unpack(shape.from_words(words)) == value
+  expect shape.to_words(shape.pack(value)) == words
+}
