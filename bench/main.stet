@@ -69,6 +69,14 @@ fn main() {
       bench.time("replace 1 of {name}", numbers, number => place.replace(number, :int(2)))
     }
 
+    for size in [4, 10_000] {
+      shape = radix.ranges(List.filled_by(size, at => (10 * at, 10 * at + 2)))
+      numbers = timing.inputs([Number(u64(size))])
+      values = timing.inputs([shape.unpack(Number(u64(size)))])
+      bench.time("pack {size} ranges", values, input => shape.pack(input))
+      bench.time("unpack {size} ranges", numbers, number => shape.unpack(number))
+    }
+
     for selection in selections() {
       Selection { name, shape } = selection
       numbers = timing.inputs([selection.number()])
