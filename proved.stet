@@ -118,6 +118,16 @@ pub fn a_name_replaces_its_field(fields: [Field], values: [Value], at: Size, par
   changed == :record(expected)
 }
 
+// An integer that's in none of the given ranges is never packed, and no number unpacks to it.
+pub fn gaps_stay_empty(bounds: [(Int, Int)], n: Int, number: Number) -> Bool fails radix.BadShape {
+  claim if succeeds and every pair in bounds { n < pair.0 or n > pair.1 } { result }
+
+  shape = radix.ranges(bounds)
+  is_unpacked = (shape.unpack(number) == :int(n)) catch _ { false }
+  _ = shape.pack(:int(n)) catch _ { return not is_unpacked }
+  false
+}
+
 spec fn is_valid_record(fields: [Field], values: [Value]) -> Bool {
   values.size == fields.size and every at, field in fields {
     field.shape.fits(values[at]) and every earlier in 0..at { fields[earlier].name != field.name }

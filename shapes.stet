@@ -79,6 +79,26 @@ pub fn range(low: Int, high: Int) -> Shape fails BadShape {
 // The integers in any of several ranges, each given as `(low, high)` and including both. They're
 // numbered range by range, in the order given, and no two ranges may overlap.
 pub fn ranges(bounds: [(Int, Int)]) -> Shape fails BadShape {
+  claim terminates
+  claim never panics
+  claim succeeds == (bounds.size > 0 and none_reversed(bounds) and are_apart(bounds))
+  claim if succeeds { result.count.value() == ranges_count(bounds) }
+  claim if succeeds {
+    every value: Value {
+      result.fits(value) == (value is :int(n) and in_any_range(bounds, n))
+    }
+  }
+
+  claim if succeeds {
+    every n: Int {
+      if in_any_range(bounds, n) { result.number_of(:int(n)) == ranges_number(bounds, n) }
+    }
+  }
+
+  claim if succeeds and bounds is [(low, high)] {
+    result.kind is :range(a, b) and (a, b) == (low, high)
+  }
+
   if bounds.is_empty() { fail :no_ranges }
   if bounds is [(low, high)] { return range(low, high) }
 

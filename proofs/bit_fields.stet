@@ -15,7 +15,12 @@ proof fn bit_fields_have_room(shape: Shape) {
 
   match shape.kind {
     :range(low, high) => big.bit_size_upper_bound(high - low)
-    :ranges(_) | :flag => {}
+    :ranges(several) => {
+      (low, high) = (lowest_of(several.bounds), highest_of(several.bounds))
+      ranges_fit_their_span(several.bounds, low, high)
+      big.bit_size_upper_bound(high - low)
+    }
+    :flag => {}
     :optional(inner) => bit_fields_have_room(inner)
     :record(fields) => fields_have_room(fields)
     :choice(choice) => {

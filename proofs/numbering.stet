@@ -32,6 +32,7 @@ pub proof fn number_is_in_range(shape: Shape, value: Value) {
   claim 0 <= shape.number_of(value) < shape.count.value()
 
   match (shape.kind, value) {
+    (:ranges(several), :int(n)) => ranges_number_is_in_range(several.bounds, n)
     (:optional(inner), :present(held)) => number_is_in_range(inner, held)
     (:record(fields), :record(values)) => fields_number_is_in_range(fields, values)
     (:choice(choice), :case(name, held)) => if choice.positions.get(name) is some(at) {
@@ -87,6 +88,7 @@ pub proof fn number_is_unique(shape: Shape, a: Value, b: Value) {
   claim a == b
 
   match (shape.kind, a, b) {
+    (:ranges(several), :int(x), :int(y)) => ranges_number_is_unique(several.bounds, x, y)
     (:optional(inner), :present(x), :present(y)) => number_is_unique(inner, x, y)
     (:optional(inner), :present(x), _) => number_is_in_range(inner, x)
     (:optional(inner), _, :present(y)) => number_is_in_range(inner, y)
