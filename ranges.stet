@@ -54,7 +54,6 @@ fn Ranges.unpack(self, number: Number) -> Int {
   prove number.value() < ranges_count(@bounds[..at + 1])
   prove number.value() - @starts[at].value() <= @bounds[at].1 - @bounds[at].0
   offset = number.minus(@starts[at]).to_u64() else panic("a range's numbers fit in a word")
-  proof number_in_range(@bounds, at, @bounds[at].0 + offset)
   Int(i128(@bounds[at].0) + offset)
 }
 

@@ -18,7 +18,6 @@ proof fn bit_fields_have_room(shape: Shape) {
     :ranges(several) => {
       (low, high) = (lowest_of(several.bounds), highest_of(several.bounds))
       ranges_fit_their_span(several.bounds, low, high)
-      big.bit_size_upper_bound(high - low)
     }
     :flag => {}
     :optional(inner) => bit_fields_have_room(inner)

@@ -30,7 +30,7 @@ proof fn ranges_number_is_unique(bounds: [(Int, Int)], a: Int, b: Int) {
   if bounds.size > 0 {
     earlier = bounds[..bounds.size - 1]
     ranges_number_is_in_range(earlier, a)
-    ranges_number_is_in_range(earlier, b)
+    ranges_number_is_in_range(earlier, b)  // The earlier ranges' numbers are below the last's.
     ranges_number_is_unique(earlier, a, b)
   }
 }
