@@ -40,6 +40,7 @@ A `Shape` describes a set of `Value`s. Shapes nest freely, and bounds include bo
 | Shape | Its values | Their order |
 |-|-|-|
 | `range(low, high)` | `:int(n)` | Lowest first |
+| `ranges([(low, high), …])` | `:int(n)`, in any of the ranges | Range by range as listed, and lowest first within each |
 | `flag()` | `:flag(false)`, `:flag(true)` | False first |
 | `optional(inner)` | `:absent`, `:present(value)` | Absent first |
 | `record([field(name, shape), …])` | `:record([value, …])`, in the fields' order | The first field changes fastest |
@@ -49,9 +50,9 @@ A `Shape` describes a set of `Value`s. Shapes nest freely, and bounds include bo
 | `arrangement(item, min_size, max_size)` | `:list([value, …])`, with no item twice | As in the plain list |
 | `set(item, min_size, max_size)` | `:list([value, …])`, with no item twice, and in the order of the items' numbers | As in the plain list |
 
-Reversed bounds, a choice with no cases and a repeated name fail with `BadShape`. So does a set or
-an arrangement whose `max_size` is above its item's count. Sizes have the type `Size`, so passing a
-negative Int panics.
+Reversed bounds, a choice with no cases and a repeated name fail with `BadShape`. So do an empty
+list of ranges, ranges that overlap, and a set or an arrangement whose `max_size` is above its
+item's count. Sizes have the type `Size`, so passing a negative Int panics.
 
 A value's number is its position in that order, from 0. **That order is a file format.** A number
 that you store today, as it is or as words or bytes, will read as the same value of the same shape
@@ -91,6 +92,15 @@ the list would. So does a set, or one bit for each of its item's values if that'
 `bit_field_bits` is an Int, and stops at the largest one. Only a shape whose longest value no memory
 could hold goes past that, such as a huge list of full sets. A report prints the true size, which
 each row has as the `Number` `exact_bit_field_bits`.
+
+### Several ranges
+A web status, `ranges([(200, 206), (300, 308), (400, 417), (500, 505)])`, has 40 values and takes 6
+bits. Packing 250 fails with a `Mismatch` whose problem is `:in_no_range(250)`. A report shows it as
+`4 ranges`, and as bit fields it takes the 9 bits that 200 to 505 would. Given just one range,
+`ranges` returns that plain range.
+
+The ranges can be listed in any order, but that order sets the numbers. So it's also the order of a
+set of them: in a set of `ranges([(99, 99), (1, 5)])`, 99 comes before 1.
 
 ### Sets and arrangements
 A bridge hand takes 40 bits as a set, where a list takes 75, and it can't hold a card twice. A
@@ -178,6 +188,9 @@ million bytes in about a minute. A list's count is worked out in full when it's 
 maximum in the billions can exhaust memory. If shapes come from outside your program, limit their
 sizes and depth first.
 
+Several ranges are sorted once, when they're described, and then `pack` and `unpack` each do a
+binary search. That takes about 15 ns for 4 ranges, and 50 ns for 10,000.
+
 A set or an arrangement costs more than a list. `has` unpacks all of it, and `add` and `remove` pack
 it again too. The first five rows here are from bench/main.stet, and the rest are the slowest of
 several values, timed by hand.
@@ -206,14 +219,15 @@ its exact count. They don't grow with the rows that it leaves out.
 
 ## What's proved
 These hold for every shape, in each call that returns or fails. The laws about several calls are in
-proved.stet. They rely on the claims of Stet's `big` package, and `put_in_order` on those of its
-sort.
+proved.stet. They rely on the claims of Stet's `big` package, and `ranges` and `put_in_order` on
+those of its sort.
 - Each way of describing a shape, including `labels`, gives just the values in the first table, and
   refuses only what's listed under it. Fields and cases keep their names and their order.
 - `pack` accepts exactly the values that the shape describes. Each gets a number below the count,
   and unpacking that gives the value back, so no two share a number.
 - Every number below the count unpacks to a valid value, which packs to the same number. Any other
   number is refused.
+- An integer that's in none of a shape's ranges is never packed, and no number unpacks to it.
 - The packed size is the fewest bits that can hold the count.
 - A number that's written as words or bytes takes the fewest that hold those bits, and reads back
   unchanged. Reading fails with `WrongLength` if there are more or fewer, and otherwise only with
@@ -243,22 +257,23 @@ sort.
 
 Two things are proved only against a formula, and it's tested that the formula says what this page
 does. The tests use a plain model (model.tests) on generated shapes.
-- **The order of the numbers** (packing.stet and selections.stet). The model lists every value of a
-  small shape, and counts them for a large one. That `labels` numbers its names as they're listed is
-  proved outright.
+- **The order of the numbers** (packing.stet, ranges.stet and selections.stet). The model lists
+  every value of a small shape, and counts them for a large one. That `labels` numbers its names as
+  they're listed is proved outright.
 - **The size as bit fields** (report.stet). The model works out how many bits each value would fill,
   and takes the most.
 
 These are only tested:
 - The order, paths and figures of a report's rows, which are compared with the model's, and the text
   that it prints.
-- That two stored numbers, which between them use every kind of shape, still read as the same
+- That three stored numbers, which between them use every kind of shape, still read as the same
   values.
 - That large sets and arrangements are quick, and so are those of an item with very many values.
+- That a shape of a million ranges is quick.
 - That a report is quick however many rows it leaves out, on shapes with 2^64 paths and with 400
   million parts in one level.
 - What an error holds and says, such as a `Mismatch`'s path or which `BadShape` it is, and how a
   `Value` or a `Number` prints.
 
-`stet test --scripts` also runs the examples above in a new project, a list of a million items, and
-large sets and arrangements.
+`stet test --scripts` also runs the examples above in a new project, a list of a million items, a
+million ranges, and large sets and arrangements.
