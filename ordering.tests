@@ -52,6 +52,12 @@ test "a mismatch's path is in the value as it was given" {
   }
 }
 
+test "a rising set is put in order too, if its item's ranges don't rise" {
+  shape = set(ranges([(3, 153), (-3, 2), (252, 252)]), 1, 4)
+  expect shape.pack(ints([0, 9])) fails Mismatch { path: "[1]", problem: :out_of_order }
+  expect shape.put_in_order(ints([0, 9])) == ints([9, 0])
+}
+
 test "putting in order undoes a shuffle of every set" (seed: u64, is_large: Bool) {
   var rng = random.new(seed)
   plan = if is_large { model.large_plan(edit rng) } else { model.small_plan(edit rng) }
@@ -75,10 +81,16 @@ test "a bad part is refused just as packing refuses it" (seed: u64) {
     :record([]),
   ]
   for stranger in strangers {
-    (path, _) = model.draw_path(edit rng, plan)
+    (path, part_plan) = model.draw_path(edit rng, plan)
     if model.part_of(value, path) is none { continue }
     spoiled = model.with_part(value, path, stranger)
     _ = shape.pack(spoiled) catch e {
+      // Several ranges can number 9 before 0, and then this set is only unsorted.
+      if e.problem == :out_of_order and part_plan is :set(:ranges(_), _, _) {
+        expect shape.put_in_order(spoiled) == model.with_part(value, path, ints([9, 0]))
+        continue
+      }
+
       expect shape.put_in_order(spoiled) fails Mismatch { path: e.path, problem: e.problem }
     }
   }
