@@ -219,10 +219,12 @@ its exact count. They don't grow with the rows that it leaves out.
 
 ## What's proved
 These hold for every shape, in each call that returns or fails. The laws about several calls are in
-proved.stet. They rely on the claims of Stet's `big` package, and `ranges` and `put_in_order` on
-those of its sort.
-- Each way of describing a shape, including `labels`, gives just the values in the first table, and
-  refuses only what's listed under it. Fields and cases keep their names and their order.
+proved.stet. The proofs rely on what Stet claims about its `big` package and about sorting.
+
+Where a call fails, only the type of its error is proved. What the error holds and says is just
+tested, such as a `Mismatch`'s path and problem, or which `BadShape` it is.
+- Each kind of shape has just the values that the table in "Shapes and values" gives it, and only
+  the bad shapes listed there are refused. Fields and cases keep their names and their order.
 - `pack` accepts exactly the values that the shape describes. Each gets a number below the count,
   and unpacking that gives the value back, so no two share a number.
 - Every number below the count unpacks to a valid value, which packs to the same number. Any other
@@ -243,17 +245,17 @@ those of its sort.
   sets. It fails only if there's no such value.
 - `has` says whether the unpacked value has the item. `add` and `remove` return a number whose value
   has or lacks that item, with the other items in the same order, and every other part unchanged. An
-  arrangement's new item is its last. Each fails in just the cases that are listed above, and with
-  the first error that applies.
+  arrangement's new item is its last. Each fails in just the cases listed in "Sets and
+  arrangements", and with the first of the four errors that applies.
 - A report's packed size is the shape's, and is never more than its total as bit fields.
-- A report has as many rows as its first `levels` levels have parts, and those are the most levels
-  that fit in 10,000 rows, or just level 1. It says that parts are left out exactly when there are
-  deeper ones. What's in each row is only tested.
+- A report lists as many levels as fit in 10,000 rows, and always level 1. It has as many rows as
+  those levels have parts, and `has_unlisted_parts` is true exactly when there are deeper ones.
+  What's in each row is only tested.
 - Describing a shape, finding a part's place, `pack`, `unpack`, `put_in_order`, `get`, `replace`,
   `has`, `add`, `remove` and the four calls that write and read words and bytes always end, and
-  don't panic, given enough memory and stack. So do making and printing a report. Making a report
-  doesn't recurse, so no depth of shape runs it out of stack. Nothing is proved about how long a
-  call takes.
+  don't panic, given enough memory and stack. The same goes for making and printing a report, and no
+  depth of shape runs `report` out of stack. But passing a negative Int as a size does panic, and
+  nothing is proved about how long a call takes.
 
 Two things are proved only against a formula, and it's tested that the formula says what this page
 does. The tests use a plain model (model.tests) on generated shapes.
@@ -268,12 +270,12 @@ These are only tested:
   that it prints.
 - That three stored numbers, which between them use every kind of shape, still read as the same
   values.
-- That large sets and arrangements are quick, and so are those of an item with very many values.
+- That some large sets and arrangements are quick, such as 1,000 items from 2^64, or a set of 0 to
+  20,000 from 20,000. Other sets of several thousand items can take minutes.
 - That a shape of a million ranges is quick.
 - That a report is quick however many rows it leaves out, on shapes with 2^64 paths and with 400
   million parts in one level.
-- What an error holds and says, such as a `Mismatch`'s path or which `BadShape` it is, and how a
-  `Value` or a `Number` prints.
+- How a `Value` or a `Number` prints.
 
 `stet test --scripts` also runs the examples above in a new project, a list of a million items, a
 million ranges, and large sets and arrangements.
