@@ -1,0 +1,26 @@
+// What the scripts that measure time and memory share. They count the processor's time and not the
+// clock's, since scripts run side by side.
+import unix { Process }
+
+data WrongAnswer { call: Text }
+data TooSlow { call: Text, took: Text, limit: Text }
+
+pub fn check(call: Str, is_right: Bool) {
+  if not is_right { fail WrongAnswer { call } }
+}
+
+pub fn time_of<E>(work: fn() fails E) -> Duration {
+  start = time_used()
+  work()
+  time_used() - start
+}
+
+pub fn check_time<E>(call: Str, limit: Duration, work: fn() fails E) {
+  took = time_of(work)
+  if took > limit { fail TooSlow { call, took: "{took}", limit: "{limit}" } }
+}
+
+fn time_used() -> Duration {
+  :ok(user, system, _) = Process.resource_usage() else panic("a process can read its own usage")
+  1us * (user + system)
+}
