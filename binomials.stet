@@ -58,14 +58,28 @@ internal fn Binomial.lower_to_fit(edit self, limit: Number) {
   proved require @k > 0 and limit.value() < choose(@n.value() + 1, @k)
   claim @k == (old self).k and @count.value() <= limit.value() < choose(@n.value() + 1, @k)
 
-  // The way is about n / k steps long, and a jump costs about as much as k / 2.
-  k = Number(u64(@k))
-  if k.times(k).plus(Number(128)).is_below(@n.plus(@n)) { @jump_near(limit) }
+  if limit.is_below(@count) and @is_far_above(limit) { @jump_near(limit) }
   while limit.is_below(@count) {
     decreases @n.value()
 
     @lower()
   }
+}
+
+// Whether a jump would reach `limit` sooner than steps would. This only affects the speed, and
+// never the answer.
+fn Binomial.is_far_above(self, limit: Number) -> Bool {
+  proved require limit.value() < @count.value()
+
+  // It takes about (n - k) / k steps to halve the count, and a jump was measured to cost about as
+  // much as 4 * sqrt(k) + 16. Both are multiplied by k here.
+  k = Number(u64(@k))
+  (halving, jump) = (@n.minus(k), k.times(Number(u64(4 * @k.isqrt() + 16))))
+  halvings = @count.bit_length() - limit.bit_length() - 1
+  if halvings > 0 { return jump.is_below(halving.times(Number(u64(halvings)))) }
+
+  // In a wide range, even a part of one halving can be a long way.
+  jump.is_below(halving) and jump.times(@count).is_below(halving.times(@count.minus(limit)))
 }
 
 // Moves `n` to just above the greatest whose count is at most `limit`.

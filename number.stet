@@ -120,6 +120,14 @@ internal fn Number.pow(self, exponent: Size) -> Number {
   Number.from_nat(@to_nat().pow(exponent))
 }
 
+// How many bits the number takes, which is 0 for zero.
+internal fn Number.bit_length(self) -> Size {
+  match @form {
+    :word(word) => word.bit_width()
+    :wide(wide) => wide.bit_length()
+  }
+}
+
 // The fewest bits that can tell this many things apart.
 internal fn Number.bits_to_count(self) -> Size {
   proved require @value() > 0

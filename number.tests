@@ -5,6 +5,7 @@ test "arithmetic agrees with big.Nat's" (x: Limbs, y: Limbs, exponent: u8) {
   (a, b) = (Nat.from_limbs(x), Nat.from_limbs(y))
   (left, right) = (Number.from_nat(a), Number.from_nat(b))
   expect left.to_nat() == a and left.to_u64() == a.to_u64() and "{left}" == "{a}"
+  expect left.bit_length() == a.bit_length()
   expect left.is_below(right) == (a.compare(b) < 0)
   expect left.plus(right) == Number.from_nat(a.add(b))
   expect left.plus(right).minus(right) == left
