@@ -4,6 +4,7 @@ import unix { Process }
 
 data WrongAnswer { call: Text }
 data TooSlow { call: Text, took: Text, limit: Text }
+data TooMuchMemory { peak_bytes: Int, limit: Int }
 
 pub fn check(call: Str, is_right: Bool) {
   if not is_right { fail WrongAnswer { call } }
@@ -18,6 +19,11 @@ pub fn time_of<E>(work: fn() fails E) -> Duration {
 pub fn check_time<E>(call: Str, limit: Duration, work: fn() fails E) {
   took = time_of(work)
   if took > limit { fail TooSlow { call, took: "{took}", limit: "{limit}" } }
+}
+
+pub fn check_peak_memory(limit: Int) {
+  :ok(_, _, peak_bytes) = Process.resource_usage() else panic("a process can read its own usage")
+  if peak_bytes >= limit { fail TooMuchMemory { peak_bytes, limit } }
 }
 
 fn time_used() -> Duration {
