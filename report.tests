@@ -1,4 +1,5 @@
 import random
+import sim
 import ./model { Plan, Turn }
 
 test "three fields of five values" {
@@ -220,6 +221,31 @@ test "a level of 400 million parts is left out without being counted" {
   for wide in [record_of(20_000, record([])), choice_of(20_000, flag())] {
     expect extent(choice_of(20_000, wide).report()) == (20_000, 1, true)
   }
+}
+
+// Roughly the memory that a row holds.
+fn row_bytes(row: ReportRow) -> Int {
+  200 + row.path.size + row.description.size + row.count.bit_length() / 8
+}
+
+// Each level has one shape in all its parts, whose names and counts are drawn from small to large.
+test "a report allocates by the rows that it lists, whatever it leaves out" (seed: u64) {
+  var rng = random.new(seed), shape = list(range(0, 255), 0, rng.below(1 << rng.below(12)))
+  for level in 0..4 {
+    prefix = "x".repeat(rng.below(1 << rng.below(12)))
+    names = List.filled_by(1 + rng.below(150), at => "{prefix}{at}")
+    shape = if level == 0 and rng.below(2) == 0 {
+      record(names.first_items(10).map(name => field(name, shape)))
+    } else {
+      choice(names.map(name => case(name, shape)))
+    }
+
+    if rng.below(4) == 0 { shape = optional(shape) }
+  }
+
+  report = shape.report()
+  listed_bytes = row_bytes(report.whole) + report.parts.sum(row => row_bytes(row))
+  expect sim.bytes_allocated(() => { _ = shape.report() }) <= 12 * listed_bytes
 }
 
 test "a record inside a million optional parts has a report" {
