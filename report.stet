@@ -128,22 +128,22 @@ fn Shape.levels_to_list(self) -> (Size, Bool) {
   (levels, false)
 }
 
-// The parts one level further down, or none if there are more than `room`. It stops at the first
-// one that doesn't fit, since there may be billions.
+// The parts one level further down, or none if there are more than `room`. They're counted before
+// any is copied, since each holds its name and its count, and a level that doesn't fit has no rows.
 fn next_level(level: [Field], room: Size) -> List<Field>? {
   proved require room <= max_rows
   claim (result is none) == (parts_inside(level).size > room)
   claim if result is some(next) { identical(next, parts_inside(level)) }
 
-  var next = List<Field>()
+  var size = 0
   for at, part in level {
-    invariant next.size <= room and identical(next, parts_inside(level[..at]))
+    invariant size <= room and size == parts_inside(level[..at]).size
 
-    next.append(part.shape.parts(limit: room - next.size + 1))
-    if next.size > room { return none }
+    size += part.shape.part_count()
+    if size > room { return none }
   }
 
-  next
+  level.flat_map(part => part.shape.parts())
 }
 
 // A part that's still to be listed, along with `levels_below` levels of the parts inside it.
@@ -179,9 +179,9 @@ fn Shape.push_parts(self, path: Str, levels: Size, edit pending: List<PendingPar
   }
 }
 
-// The shape's own parts, or the first `limit` of them, each with the name that it has in a path.
-fn Shape.parts(self, limit: Size = Size.max_items()) -> List<Field> {
-  claim identical(result, parts_of(@kind)[..min(limit, parts_of(@kind).size)])
+// The shape's own parts, each with the name that it has in a path.
+fn Shape.parts(self) -> List<Field> {
+  claim identical(result, parts_of(@kind))
 
   var kind = @kind
   loop {
@@ -190,23 +190,35 @@ fn Shape.parts(self, limit: Size = Size.max_items()) -> List<Field> {
     match kind {
       :range(_, _) | :ranges(_) | :flag => return []
       :optional(inner) => kind = inner.kind
-      :record(fields) => return copy fields.first_items(limit)
-      :choice(choice) => return payload_parts(choice.cases, limit)
-      :list(item, _, _) | :selection(Selection { item, .. }) => return if limit == 0 {
-        []
-      } else {
-        [field("[]", item)]
-      }
+      :record(fields) => return copy fields
+      :choice(choice) => return payload_parts(choice.cases)
+      :list(item, _, _) | :selection(Selection { item, .. }) => return [field("[]", item)]
     }
   }
 }
 
-fn payload_parts(cases: [Case], limit: Size) -> List<Field> {
-  claim identical(result, payloads(cases)[..min(limit, payloads(cases).size)])
+fn Shape.part_count(self) -> Size {
+  claim result == parts_of(@kind).size
+
+  var kind = @kind
+  loop {
+    invariant identical(parts_of(kind), parts_of(@kind))
+
+    match kind {
+      :range(_, _) | :ranges(_) | :flag => return 0
+      :optional(inner) => kind = inner.kind
+      :record(fields) => return fields.size
+      :choice(choice) => return choice.cases.count(case => case.payload is not none)
+      :list(_, _, _) | :selection(_) => return 1
+    }
+  }
+}
+
+fn payload_parts(cases: [Case]) -> List<Field> {
+  claim identical(result, payloads(cases))
 
   var parts = List<Field>()
   for case in cases {
-    if parts.size == limit { break }
     if case.payload is some(payload) { parts.push(field(case.name, payload)) }
   }
 
