@@ -191,7 +191,7 @@ fn Shape.parts(self) -> List<Field> {
       :range(_, _) | :ranges(_) | :flag => return []
       :optional(inner) => kind = inner.kind
       :record(fields) => return copy fields
-      :choice(choice) => return payload_parts(choice.cases)
+      :choice(choice) => return choice.parts()
       :list(item, _, _) | :selection(Selection { item, .. }) => return [field("[]", item)]
     }
   }
@@ -208,21 +208,18 @@ fn Shape.part_count(self) -> Size {
       :range(_, _) | :ranges(_) | :flag => return 0
       :optional(inner) => kind = inner.kind
       :record(fields) => return fields.size
-      :choice(choice) => return choice.cases.count(case => case.payload is not none)
+      :choice(choice) => return choice.with_payloads.size
       :list(_, _, _) | :selection(_) => return 1
     }
   }
 }
 
-fn payload_parts(cases: [Case]) -> List<Field> {
-  claim identical(result, payloads(cases))
+fn Choice.parts(self) -> List<Field> {
+  claim identical(result, payloads(@cases))
 
-  var parts = List<Field>()
-  for case in cases {
-    if case.payload is some(payload) { parts.push(field(case.name, payload)) }
-  }
-
-  parts
+  @with_payloads.map(at => {
+    field(@cases[at].name, @cases[at].payload else panic("the case holds a value"))
+  })
 }
 
 fn Shape.description(self) -> Text {
@@ -293,6 +290,15 @@ spec fn payloads(cases: [Case]) -> [Field] {
   others = payloads(cases[..cases.size - 1])
   shape = last.payload else return others
   others + [Field { name: last.name, shape }]
+}
+
+// Whether `positions` picks out the cases that hold a value, in their order.
+spec fn are_payloads(cases: [Case], positions: [Size]) -> Bool {
+  positions.size == payloads(cases).size and every i, at in positions {
+    at < cases.size
+      and cases[at].payload is some(shape)
+      and identical(payloads(cases)[i], Field { name: cases[at].name, shape })
+  }
 }
 
 // How many rows it takes to list `levels` levels, of which `parts` is the first.

@@ -26,12 +26,19 @@ pub data Field { name: Text, shape: Shape }
 // One alternative of a choice. A case with no payload is a label.
 pub data Case { name: Text, payload: Shape? }
 
-// Each case has a run of numbers, which begins at its entry in `starts`.
-type Choice { cases: List<Case>, starts: List<Number>, positions: Map<Text, Size> }
+// Each case has a run of numbers, which begins at its entry in `starts`. `with_payloads` has the
+// positions of the cases that hold a value, so that a report never has to pass over the labels.
+type Choice {
+  cases: List<Case>,
+  starts: List<Number>,
+  positions: Map<Text, Size>,
+  with_payloads: List<Size>,
+}
   claim @starts.size == @cases.size
   claim every at, start in @starts { start.value() == cases_count(@cases[..at]) }
   claim every at, case in @cases { @positions.get(case.name) == at }
   claim every name, at in @positions { at < @cases.size and @cases[at].name == name }
+  claim are_payloads(@cases, @with_payloads)
 
 // Why a description was refused. A shape needs at least one value, a name has to pick out just one
 // field or case, an integer can be in only one range, and a set or an arrangement needs enough
@@ -217,7 +224,9 @@ pub fn choice(take cases: List<Case>) -> Shape fails BadShape {
   }
 
   unpacked_bits = bits_to_hold(u64(cases.size - 1)).plus(payload_bits(cases))
-  Shape { kind: Frozen.of(:choice(Choice { cases, starts, positions })), count, unpacked_bits }
+  with_payloads = find_payloads(cases)
+  kind = Kind.choice(Choice { cases, starts, positions, with_payloads })
+  Shape { kind: Frozen.of(kind), count, unpacked_bits }
 }
 
 // One of several names.
@@ -329,6 +338,19 @@ fn count_fields(fields: [Field]) -> Number {
   var count = Number(1)
   for field in reverse fields { count = field.shape.count.times(count) }
   count
+}
+
+fn find_payloads(cases: [Case]) -> List<Size> {
+  claim are_payloads(cases, result)
+
+  var found = List<Size>()
+  for at, case in cases {
+    invariant are_payloads(cases[..at], found)
+
+    if case.payload is not none { found.push(at) }
+  }
+
+  found
 }
 
 // Adds up `radix` to the power of each allowed size, as a geometric series.
