@@ -306,6 +306,22 @@ test "a long count is cut and not rounded, and a large size is printed in full" 
     """
 }
 
+// The "values" column, from the first row to the total.
+fn printed_counts(report: Report) -> List<Text> {
+  rows = "{report}".lines().filter(line => line.contains("  ")).map(line => copy line)
+  rows[1..].map(row => {
+    cells = row.words().list()
+    cells[cells.size - 3]
+  })
+}
+
+test "a count just below a power of ten isn't rounded up to it" {
+  nines = choice_of(9, list(range(0, 9), 0, 999))
+  expect nines.count == Number(10).pow(1000).minus(Number(1))
+  expect printed_counts(nines.report()).last() == "9.99e999"
+  expect printed_counts(optional(nines).report()).last() == "1.00e1000"
+}
+
 test "packing never loses to bit fields, and the fields' bits add up" (seed: u64) {
   var rng = random.new(seed)
   fields = List.filled_by(3, at => field("{at}", model.build(model.large_plan(edit rng))))
