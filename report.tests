@@ -322,6 +322,25 @@ test "a count just below a power of ten isn't rounded up to it" {
   expect printed_counts(optional(nines).report()).last() == "1.00e1000"
 }
 
+// Three digits and then zeros, or a number just beside that, where an estimate would go wrong.
+fn draw_long_count(edit rng: random.Rng) -> Number {
+  digits = [100, 999, 100 + rng.below(900)][rng.below(3)]
+  round = Number(u64(digits)).times(Number(10).pow(11 + rng.below(1 << rng.below(13))))
+  round.plus(Number(u64(rng.below(3)))).minus(Number(1))
+}
+
+test "long counts print their true first digits, in any order of sizes" (seed: u64) {
+  var rng = random.new(seed)
+  small = flag().report()
+  rows = List.filled_by(8, _ => ReportRow { ..small.whole, count: draw_long_count(edit rng) })
+  expected = rows.map(row => {
+    digits = "{row.count}"
+    "{digits[..1]}.{digits[1..3]}e{digits.size - 1}"
+  })
+
+  expect printed_counts(Report { ..small, parts: copy rows[..7], whole: rows[7] }) == expected
+}
+
 test "packing never loses to bit fields, and the fields' bits add up" (seed: u64) {
   var rng = random.new(seed)
   fields = List.filled_by(3, at => field("{at}", model.build(model.large_plan(edit rng))))
