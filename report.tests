@@ -162,8 +162,8 @@ fn choice_of(size: Size, shape: Shape) -> Shape {
 test "a route of up to twelve moves has a report of its outer six levels" {
   report = route(12).report()
   expect extent(report) == (5460, 6, true)
-  expect report.parts[0].cells(report.parts[0].path)
-    == ["north", "choice of 5", "5,592,405", "22.42", "33"]
+  expect "{report}".lines()[1].words().list()
+    == ["north", "choice", "of", "5", "5,592,405", "22.42", "33"]
   expect report.whole.count == Number(22_369_621)
   expect "{report}".lines().last_items(2) == [
     "Packed, it takes 25 bits. As bit fields, it takes 36.",
@@ -274,16 +274,21 @@ test "lists that nest 100,000 deep have a row at each of 10,000 levels" {
     == "Parts more than 10,000 levels deep aren't listed."
 }
 
+fn printed_count(count: Number) -> Text {
+  var power = PowerOfTen()
+  short_count(count, edit power)
+}
+
 test "a count beyond a float's range still has its exact bits" {
   report = list(range(1, 5), 1000, 1000).report()
   expect report.whole.exact_bits.to_fixed(6) == "2321.928095"
   expect report.bits == 2322 and report.whole.bit_field_bits == 3000
-  expect short_count(report.whole.count) == "9.33e698"
+  expect printed_count(report.whole.count) == "9.33e698"
 }
 
 test "a count is written out until it reaches a trillion" {
-  expect short_count(Number(999_999_999_999)) == "999,999,999,999"
-  expect short_count(Number(1_000_000_000_000)) == "1.00e12"
+  expect printed_count(Number(999_999_999_999)) == "999,999,999,999"
+  expect printed_count(Number(1_000_000_000_000)) == "1.00e12"
 }
 
 test "a shape with no parts has just its total" {
@@ -296,7 +301,7 @@ test "a shape with no parts has just its total" {
 }
 
 test "a long count is cut and not rounded, and a large size is printed in full" {
-  expect short_count(Number(9_999_999_999_999)) == "9.99e12"
+  expect printed_count(Number(9_999_999_999_999)) == "9.99e12"
   expect "{list(range(1, 5), 1000, 1000).report()}" == """
     part   shape           values     bits  as bit fields
     []     1 to 5               5     2.32              3
@@ -322,11 +327,14 @@ test "a count just below a power of ten isn't rounded up to it" {
   expect printed_counts(optional(nines).report()).last() == "1.00e1000"
 }
 
-// Three digits and then zeros, or a number just beside that, where an estimate would go wrong.
+// Three digits and then zeros, or a number near that, where an estimate would go wrong. It's off by
+// 1, or in one of the next 20 digits, which is on both sides of what a float can tell.
 fn draw_long_count(edit rng: random.Rng) -> Number {
   digits = [100, 999, 100 + rng.below(900)][rng.below(3)]
-  round = Number(u64(digits)).times(Number(10).pow(11 + rng.below(1 << rng.below(13))))
-  round.plus(Number(u64(rng.below(3)))).minus(Number(1))
+  zeros = 11 + rng.below(1 << rng.below(13))
+  round = Number(u64(digits)).times(Number(10).pow(zeros))
+  nudge = Number(10).pow(if rng.below(2) == 0 { 0 } else { max(zeros - 1 - rng.below(20), 0) })
+  [round.minus(nudge), round, round.plus(nudge)][rng.below(3)]
 }
 
 test "long counts print their true first digits, in any order of sizes" (seed: u64) {
