@@ -1,4 +1,5 @@
 import random
+import sim
 import ./model
 
 fn hero() -> Shape {
@@ -128,4 +129,24 @@ test "a bad number is reported before a missing part, and that before a bad part
   third = shape.field("bag").item(2)
   expect third.replace(shape.count, :absent) fails TooLarge {}
   expect third.replace(shape.pack(sample()), :absent) fails Missing {}
+}
+
+// Each operation on a wide number allocates its result, so bytes measure work. Taking the earlier
+// fields one by one would cost about as many counts as there are fields.
+test "describing a wide record or finding a field costs a bounded number of counts" (seed: u64) {
+  var rng = random.new(seed)
+  (size, most_bits) = (1000 + rng.below(2000), 1 + rng.below(62))
+  fields = List.filled_by(size, at => field("{at}", range(0, 1 + rng.below(1 << most_bits))))
+  var shape = flag()
+  to_describe = sim.bytes_allocated(() => { shape = record(fields) })
+  budget = 200 * shape.byte_count()
+  expect to_describe <= budget + 400 * size
+
+  at = rng.below(size)
+  expect sim.bytes_allocated(() => { _ = shape.field("{at}") }) <= budget
+
+  // The last value has the highest integer in every field.
+  last = shape.count.minus(Number(1))
+  own = fields[at].shape
+  expect shape.field("{at}").get(last) == own.unpack(own.count.minus(Number(1)))
 }

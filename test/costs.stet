@@ -17,7 +17,10 @@ pub fn time_of<E>(work: fn() fails E) -> Duration {
 }
 
 pub fn check_time<E>(call: Str, limit: Duration, work: fn() fails E) {
-  took = time_of(work)
+  check_limit(call, time_of(work), limit)
+}
+
+pub fn check_limit(call: Str, took: Duration, limit: Duration) {
   if took > limit { fail TooSlow { call, took: "{took}", limit: "{limit}" } }
 }
 
