@@ -334,6 +334,13 @@ pub fn Shape.bits(self) -> Size {
 
 fn count_fields(fields: [Field]) -> Number {
   claim result.value() == fields_count(fields)
+  decreases fields.size
+
+  // Multiplying two halves is much faster than taking many factors one by one.
+  if fields.size > 16 {
+    half = fields.size / 2
+    return count_fields(fields[..half]).times(count_fields(fields[half..]))
+  }
 
   var count = Number(1)
   for field in reverse fields { count = field.shape.count.times(count) }
