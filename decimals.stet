@@ -2,19 +2,21 @@
 //
 // Its logarithm usually settles them. But it can't for a number such as 10^n or 10^n - 1, which is
 // very close to where they change, so that's divided by a power of ten.
+part proofs/scaling
+
 import big
 import ./number { Number }
 
 // Returns the first three digits and how many follow them, or none if a float can't be sure of
 // them.
-internal fn first_digits_by_logarithm(number: Number) -> (Int, Int)? {
+internal fn first_digits_by_logarithm(number: Number) -> (Int, Size)? {
   // The logarithm is within about one part in 10^15, so this leaves ample room for its error.
   log10 = number.log2() / 10.0.log2()
   (low, high) = (digits_at(log10 * (1.0 - 1e-13)), digits_at(log10 * (1.0 + 1e-13)))
   if low == high { low } else { none }
 }
 
-fn digits_at(log10: F64) -> (Int, Int)? {
+fn digits_at(log10: F64) -> (Int, Size)? {
   dropped = log10.floor() - 2.0
   (try 10.0.pow(log10 - dropped).floor().to_int(100, 999), try dropped.to_int(0, Size.max_items()))
 }
@@ -28,20 +30,20 @@ internal fn PowerOfTen.new() -> PowerOfTen { PowerOfTen { exponent: 0, number: N
 
 // Returns the first three digits, and how many follow them. It's quickest if each call's number is
 // at least as long as the last one's, but any order gives the same answers.
-internal fn PowerOfTen.first_digits(edit self, number: Number) -> (Int, Int) {
-  proved require number.value() >= 256
-  claim 100 <= result.0 <= 999 and result.0 == number.value() / big.power(10, result.1)
+internal fn PowerOfTen.first_digits(edit self, number: Number) -> (Int, Size) {
+  proved require number.value() >= 100
+  claim 100 <= result.0 <= 999
+  claim result.0 == number.value() / big.power(10, result.1)
 
-  if number.bit_length() - @number.bit_length() < 8 { self = PowerOfTen() }
-
-  // A thousand takes just under 10 bits, so the quotient always keeps 8, which make three digits.
-  while number.bit_length() - @number.bit_length() >= 18 {
-    @raise((number.bit_length() - @number.bit_length() - 8) / 10 * 3)
-  }
-
+  @approach(number)
   var digits = number.div_rem(@number).0.to_u64() else panic("the quotient has at most 18 bits")
-  var dropped = @exponent
+  var dropped: Size = @exponent
   while digits > 999 {
+    invariant digits >= 100 and digits == number.value() / big.power(10, dropped)
+    decreases digits
+
+    proof one_more_zero(number.value(), dropped)
+    proof zeros_are_fewer_than_bits(dropped + 1, number.value(), number.bit_length())
     digits /= 10
     dropped += 1
   }
@@ -49,6 +51,26 @@ internal fn PowerOfTen.first_digits(edit self, number: Number) -> (Int, Int) {
   (Int(digits), dropped)
 }
 
-fn PowerOfTen.raise(edit self, zeros: Size) {
-  self = PowerOfTen { exponent: @exponent + zeros, number: @number.times(Number(10).pow(zeros)) }
+// Moves to a power that leaves a quotient of at least three digits, and at most 18 bits.
+fn PowerOfTen.approach(edit self, number: Number) {
+  proved require number.value() >= 100
+  claim 100 * @number.value() <= number.value() < (1 << 18) * @number.value()
+
+  if number.is_below(@number.times(Number(100))) { self = PowerOfTen() }
+  while number.bit_length() - @number.bit_length() >= 18 {
+    invariant 100 * @number.value() <= number.value()
+    decreases number.value() - @number.value()
+
+    // A thousand takes just under 10 bits, so this leaves 8 for the three digits.
+    thousands = (number.bit_length() - @number.bit_length() - 8) / 10
+    proof thousands_fit(@number.value(), @number.bit_length(), thousands, number.bit_length())
+    proof big.exponents_add(10, @exponent, 3 * thousands)
+    proof zeros_are_fewer_than_bits(@exponent + 3 * thousands, number.value(), number.bit_length())
+    self = PowerOfTen {
+      exponent: @exponent + 3 * thousands,
+      number: @number.times(Number(10).pow(3 * thousands)),
+    }
+  }
+
+  proof quotient_is_short(@number.bit_length(), number.bit_length())
 }

@@ -122,8 +122,14 @@ internal fn Number.pow(self, exponent: Size) -> Number {
 
 // How many bits the number takes, which is 0 for zero.
 internal fn Number.bit_length(self) -> Size {
+  claim @value() < big.power(2, result) and (result == 0 or big.power(2, result - 1) <= @value())
+
   match @form {
-    :word(word) => word.bit_width()
+    :word(word) => {
+      proof big.power_of_two_is_shift(word.bit_width())
+      proof if word > 0 { big.power_of_two_is_shift(word.bit_width() - 1) }
+      word.bit_width()
+    }
     :wide(wide) => wide.bit_length()
   }
 }

@@ -107,6 +107,8 @@ fn Shape.levels_to_list(self) -> (Size, Bool) {
     invariant every depth: Int {
       if depth >= levels {
         row_count(own, depth) == rows + row_count(level, depth - levels)
+      } else {
+        row_count(own, depth) <= rows
       }
     }
 

@@ -339,6 +339,7 @@ fn count_fields(fields: [Field]) -> Number {
   // Multiplying two halves is much faster than taking many factors one by one.
   if fields.size > 16 {
     half = fields.size / 2
+    proof fields_count_splits(fields, half)
     return count_fields(fields[..half]).times(count_fields(fields[half..]))
   }
 

@@ -17,6 +17,14 @@ proof fn geometric_series(radix: Int, min_size: Int, max_size: Int) {
   if max_size >= 0 { geometric_series(radix, min_size - 1, max_size - 1) }
 }
 
+proof fn fields_count_splits(fields: [Field], at: Int) {
+  require 0 <= at <= fields.size
+
+  claim fields_count(fields) == fields_count(fields[..at]) * fields_count(fields[at..])
+
+  if at > 0 { fields_count_splits(fields[1..], at - 1) }
+}
+
 proof fn bits_fit_in_bytes(n: Int, bits: Int, bytes: Int) {
   require 0 <= n < big.power(2, bits), 0 <= bits <= 8 * bytes
 
