@@ -58,6 +58,7 @@ fn PowerOfTen.approach(edit self, number: Number) {
 
   if number.is_below(@number.times(Number(100))) { self = PowerOfTen() }
   while number.bit_length() - @number.bit_length() >= 18 {
+    // The power never overshoots, so it never has to come back down.
     invariant 100 * @number.value() <= number.value()
     decreases number.value() - @number.value()
 

@@ -127,7 +127,6 @@ internal fn Number.bit_length(self) -> Size {
   match @form {
     :word(word) => {
       proof big.power_of_two_is_shift(word.bit_width())
-      proof if word > 0 { big.power_of_two_is_shift(word.bit_width() - 1) }
       word.bit_width()
     }
     :wide(wide) => wide.bit_length()

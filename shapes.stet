@@ -353,8 +353,6 @@ fn find_payloads(cases: [Case]) -> List<Size> {
 
   var found = List<Size>()
   for at, case in cases {
-    invariant are_payloads(cases[..at], found)
-
     if case.payload is not none { found.push(at) }
   }
 

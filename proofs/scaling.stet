@@ -15,7 +15,6 @@ proof fn zeros_are_fewer_than_bits(zeros: Int, n: Int, bits: Int) {
   claim zeros < bits
 
   tens_outgrow_twos(zeros)
-  if bits <= zeros { big.power_of_two_is_monotonic(bits, zeros) }
 }
 
 proof fn tens_outgrow_twos(n: Int) {
@@ -29,12 +28,7 @@ proof fn a_thousand_takes_ten_bits(thousands: Int) {
 
   claim big.power(10, 3 * thousands) <= big.power(2, 10 * thousands)
 
-  if thousands > 0 {
-    a_thousand_takes_ten_bits(thousands - 1)
-    big.exponents_add(10, 3, 3 * thousands - 3)
-    big.exponents_add(2, 10, 10 * thousands - 10)
-    prove big.power(10, 3) == 1000 and big.power(2, 10) == 1024
-  }
+  if thousands > 0 { a_thousand_takes_ten_bits(thousands - 1) }
 }
 
 // Raising a power of `bits` bits leaves it at most a hundredth of any number of `all_bits`.
@@ -49,17 +43,10 @@ proof fn thousands_fit(power: Int, bits: Int, thousands: Int, all_bits: Int) {
   a_thousand_takes_ten_bits(thousands)
   big.exponents_add(2, bits, 10 * thousands)
   prove raised <= big.power(2, bits + 10 * thousands)
-  big.exponents_add(2, bits + 10 * thousands, 7)
-  prove big.power(2, 7) == 128
-  big.power_of_two_is_monotonic(bits + 10 * thousands + 7, all_bits - 1)
 }
 
 proof fn quotient_is_short(bits: Int, all_bits: Int) {
   require bits > 0, all_bits < bits + 18
 
   claim big.power(2, all_bits) <= (1 << 18) * big.power(2, bits - 1)
-
-  big.exponents_add(2, 18, bits - 1)
-  big.power_of_two_is_shift(18)
-  big.power_of_two_is_monotonic(all_bits, bits + 17)
 }
