@@ -72,9 +72,9 @@ fn Binomial.is_far_above(self, limit: Number) -> Bool {
   proved require limit.value() < @count.value()
 
   // It takes about (n - k) / k steps to halve the count, and a jump was measured to cost about as
-  // much as 4 * sqrt(k) + 16. Both are multiplied by k here.
+  // much as 6 * sqrt(k) + 16. Both are multiplied by k here.
   k = Number(u64(@k))
-  (halving, jump) = (@n.minus(k), k.times(Number(u64(4 * @k.isqrt() + 16))))
+  (halving, jump) = (@n.minus(k), k.times(Number(u64(6 * @k.isqrt() + 16))))
   halvings = @count.bit_length() - limit.bit_length() - 1
   if halvings > 0 { return jump.is_below(halving.times(Number(u64(halvings)))) }
 
