@@ -1,10 +1,7 @@
 # Notes
 
 ## Open questions about the spec
-- Should `ranges` accept ranges that overlap, such as 1 to 5 and 5 to 9? The ticket doesn't list
-  them as a bad shape, but adding up their sizes would give 5 two numbers, against rules 1 and 2. So
-  they're refused. They could be accepted later, with a shared integer counted only in the first
-  range that has it, and no stored number would change.
+None.
 
 ## Rules that must always hold
 1. Every valid value has exactly one number, and unpacking that number gives the value back.
@@ -14,8 +11,8 @@
 4. The packed size is the fewest bits that can hold the count.
 5. Reading one field from the number gives what unpacking the whole value would.
 6. Replacing one field changes that field, and leaves all the others as they were.
-7. Any shape that can be described has a report, in time and memory that don't grow with the rows
-   that it leaves out.
+7. Any shape that can be described has a report, in time and memory that go with the rows that it
+   lists, whatever it leaves out.
 8. A report says that parts were left out exactly when some were, and every row that it lists is as
    it would be in the full report.
 9. The order of the numbers is a file format. A number that's stored today reads as the same value
@@ -52,7 +49,8 @@
   set, that's the last item that repeats an earlier one.
 - If a call has several faults, it fails with the first of `NoSuchPart`, `WrongLength`, `TooLarge`,
   `Missing` and `Mismatch` that applies.
-- A report cuts a count of a trillion or more to its first three digits, as in 1.84e19.
+- A report cuts a count of a trillion or more to its first three digits, as in 1.84e19. They're
+  its true digits, and are never rounded.
 - A label has no row, so it never makes a level or counts as left out. A report with no rows has 0
   levels.
 - A report's last line writes its number of levels with commas, as in "10,000 levels".

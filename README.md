@@ -186,7 +186,12 @@ The package sets no limits on a shape, not even on a list's size. For a very wid
 grows with the square of its size. A million items of five values each unpack in 4 seconds, and a
 million bytes in about a minute. A list's count is worked out in full when it's described, so a
 maximum in the billions can exhaust memory. If shapes come from outside your program, limit their
-sizes and depth first.
+sizes and depth first. Each case of a choice keeps the count of those before it, so a very large
+case takes more memory the earlier it comes.
+
+Finding a place multiplies the counts that come before it, so find it once and keep it. Finding
+every field of a record of 5,000 32-bit fields takes 2 s, and 12 s for 10,000. That's about three
+times as long as for every item of such a list.
 
 Several ranges are sorted once, when they're described, and then `pack` and `unpack` each do a
 binary search. That takes about 15 ns for 4 ranges, and 50 ns for 10,000.
@@ -210,12 +215,19 @@ several values, timed by hand.
 | An arrangement of 100,000 from 100,000 | 1,516,705 | 4 s | 5 s |
 
 An arrangement's time grows with the square of its size, and so does that of a set that holds a good
-share of its item's values. For a set that holds few of them, it grows with up to the cube. An item
-with very many values costs only by its bits, and not by its count. Describing either shape adds up
-the count of each size that it allows, which takes a second for the set of 0 to 100,000.
+share of its item's values. For a set that's scattered thinly over them, it grows with up to the
+cube, and 10,000 random 32-bit ids take half a minute each way. A long stretch of unused values is
+crossed in one jump, whatever its length, so it's the number of such gaps that counts. From a range
+of ten million, 5,000 ids in a row unpack in 0.05 s, wherever they start. An item with very many
+values costs only by its bits, and not by its count. Describing either shape adds up the count of
+each size that it allows, which takes a second for the set of 0 to 100,000.
 
 A report's time and memory go with the rows that it lists, each of which holds its whole path and
-its exact count. They don't grow with the rows that it leaves out.
+its exact count. They don't grow with the rows that it leaves out, or with a choice's labels.
+Printing works out only the first digits of a long count, so 400 rows with counts of up to a
+megabyte print in 0.02 s. A count that's all but equal to three digits and then zeros, such as 10^n
+or 10^n - 1, needs a power of ten of its own size, which at worst takes about as long as describing
+it.
 
 ## What's proved
 These hold for every shape, in each call that returns or fails. The laws about several calls are in
@@ -267,15 +279,18 @@ does. The tests use a plain model (model.tests) on generated shapes.
 
 These are only tested:
 - The order, paths and figures of a report's rows, which are compared with the model's, and the text
-  that it prints.
+  that it prints. A long count's first digits are compared with its full decimal.
 - That three stored numbers, which between them use every kind of shape, still read as the same
   values.
 - That some large sets and arrangements are quick, such as 1,000 items from 2^64, or a set of 0 to
-  20,000 from 20,000. Other sets of several thousand items can take minutes.
+  20,000 from 20,000, and that a long stretch of unused values doesn't cost by its length. A set of
+  many thousand scattered items can take minutes.
+- That finding the fields of a wide record is quick.
 - That a shape of a million ranges is quick.
 - That a report is quick however many rows it leaves out, on shapes with 2^64 paths and with 400
-  million parts in one level.
+  million parts in one level, and that their size adds nothing to its memory.
+- That labels don't slow a report, and that one with very long counts prints quickly.
 - How a `Value` or a `Number` prints.
 
 `stet test --scripts` also runs the examples above in a new project, a list of a million items, a
-million ranges, and large sets and arrangements.
+million ranges, large sets and arrangements, wide records, and the reports of very large shapes.
