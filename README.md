@@ -190,8 +190,8 @@ sizes and depth first. Each case of a choice keeps the count of those before it,
 case takes more memory the earlier it comes.
 
 Finding a place multiplies the counts that come before it, so find it once and keep it. Finding
-every field of a record of 5,000 32-bit fields takes 2 s, and 12 s for 10,000. That's about three
-times as long as for every item of such a list.
+every item of a list of 5,000 32-bit integers takes 0.6 s, and 3.5 s for 10,000. Finding every field
+of such a record takes about as long, or three to four times as long if their counts differ.
 
 Several ranges are sorted once, when they're described, and then `pack` and `unpack` each do a
 binary search. That takes about 15 ns for 4 ranges, and 50 ns for 10,000.

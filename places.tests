@@ -150,3 +150,15 @@ test "describing a wide record or finding a field costs a bounded number of coun
   own = fields[at].shape
   expect shape.field("{at}").get(last) == own.unpack(own.count.minus(Number(1)))
 }
+
+test "a wide record with runs of alike fields has each at its own place" (seed: u64) {
+  var rng = random.new(seed), plans = List<model.Plan>()
+  for _ in 0..=rng.below(3) {
+    plans += List.filled(1 + rng.below(70), model.small_plan(edit rng))
+  }
+
+  plan = model.Plan.record(plans)
+  (shape, value, at) = (model.build(plan), model.draw_value(edit rng, plan), rng.below(plans.size))
+  expect shape.count.to_nat() == model.count(plan)
+  expect shape.field(model.name_of(at)).get(shape.pack(value)) == model.part_of(value, [:field(at)])
+}

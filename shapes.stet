@@ -336,8 +336,15 @@ fn count_fields(fields: [Field]) -> Number {
   claim result.value() == fields_count(fields)
   decreases fields.size
 
-  // Multiplying two halves is much faster than taking many factors one by one.
+  // Multiplying two halves is much faster than taking many factors one by one, and a power is
+  // faster still. A wide record's fields are often alike.
   if fields.size > 16 {
+    first = fields[0].shape.count
+    if fields.all(field => field.shape.count == first) {
+      proof equal_counts_make_a_power(fields, first)
+      return first.pow(fields.size)
+    }
+
     half = fields.size / 2
     proof fields_count_splits(fields, half)
     return count_fields(fields[..half]).times(count_fields(fields[half..]))

@@ -25,6 +25,14 @@ proof fn fields_count_splits(fields: [Field], at: Int) {
   if at > 0 { fields_count_splits(fields[1..], at - 1) }
 }
 
+proof fn equal_counts_make_a_power(fields: [Field], count: Number) {
+  require every field in fields { field.shape.count == count }
+
+  claim fields_count(fields) == big.power(count.value(), fields.size)
+
+  if fields.size > 0 { equal_counts_make_a_power(fields[1..], count) }
+}
+
 proof fn bits_fit_in_bytes(n: Int, bits: Int, bytes: Int) {
   require 0 <= n < big.power(2, bits), 0 <= bits <= 8 * bytes
 

@@ -7,15 +7,15 @@ fn record_of(size: Size, shape: Shape) -> Shape {
 }
 
 // The two take turns, so that a busy spell on the machine slows both.
-fn check_against_list(size: Size, item: Shape) {
-  (shape, list) = (record_of(size, item), radix.list(item, size, size).place())
+fn check_against_list(name: Str, shape: Shape, size: Size) {
+  list = radix.list(range(1, 4_000_000_000), size, size).place()
   var fields_time = 0s, items_time = 0s
   for at in 0..size {
     fields_time += time_of(() => { _ = shape.field("f{at + 1}") })
     items_time += time_of(() => { _ = list.item(at) })
   }
 
-  check_limit("fields beside items", fields_time, items_time * 5)
+  check_limit(name, fields_time, items_time * 5)
 }
 
 fn main() {
@@ -29,5 +29,7 @@ fn main() {
     check("get f{n}", shape.field("f{n}").get(number) == :int(n))
   }
 
-  check_against_list(6000, range(1, 4_000_000_000))
+  check_against_list("alike fields", record_of(6000, range(1, 4_000_000_000)), 6000)
+  unlike = List.filled_by(6000, at => field("f{at + 1}", range(1, 4_000_000_000 - at)))
+  check_against_list("unlike fields", record(unlike), 6000)
 }
