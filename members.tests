@@ -134,3 +134,27 @@ test "a run of additions and removals agrees with the model" (seed: u64, is_larg
     expect shape.unpack(number) == value
   }
 }
+
+test "a full set takes no bits, and can't gain or lose an item" {
+  shape = set(flag(), 2, 2)
+  (place, only) = (shape.place(), Number(0))
+  expect shape.count == Number(1) and shape.bits() == 0 and shape.bit_field_bits() == 2
+  expect shape.unpack(only) == :list([:flag(false), :flag(true)])
+  expect place.has(only, :flag(true))
+  expect place.add(only, :flag(true)) fails Mismatch { problem: :repeated_item, .. }
+  expect place.remove(only, :flag(true)) fails Mismatch { problem: :wrong_size(1, 2, 2), .. }
+  expect shape.to_bytes(only).is_empty() and shape.from_bytes([]) == only
+  expect shape.from_bytes([0]) fails WrongLength { found: 1, expected: 0 }
+}
+
+test "an item that's wider than a word is added and removed" {
+  shape = set(list(range(0, 255), 10, 10), 0, 2)
+  (lowest, highest) = (ints(List.filled(10, 0)), ints(List.filled(10, 255)))
+  two = Number(2)
+  expect shape.count == two.pow(159).plus(two.pow(79)).plus(Number(1)) and shape.bits() == 160
+  expect shape.pack(:list([highest])) == two.pow(80)
+
+  both = shape.place().add(two.pow(80), lowest)
+  expect both == two.pow(159).minus(two.pow(79)).plus(two)
+  expect shape.place().remove(both, highest) == Number(1)
+}

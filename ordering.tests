@@ -95,3 +95,43 @@ test "a bad part is refused just as packing refuses it" (seed: u64) {
     }
   }
 }
+
+fn bag_of(cards: [Int]) -> Value {
+  :record([:list([:label("empty"), :case("cards", :present(ints(cards)))])])
+}
+
+test "a set is put in order inside a record, a list, a case and an optional part" {
+  slot = choice([label("empty"), case("cards", optional(set(range(1, 9), 0, 3)))])
+  shape = record([field("bag", list(slot, 0, 2))])
+  expect shape.count == Number(17_557)
+  expect shape.put_in_order(bag_of([7, 2, 5])) == bag_of([2, 5, 7])
+  expect shape.pack(bag_of([2, 5, 7])) == Number(10_033)
+  expect shape.put_in_order(bag_of([7, 2, 7])) fails Mismatch {
+    path: "bag[1].cards[2]",
+    problem: :repeated_item,
+  }
+
+  expect shape.pack(bag_of([7, 2, 7])) fails Mismatch {
+    path: "bag[1].cards[1]",
+    problem: :out_of_order,
+  }
+}
+
+fn two_records(first: [Int], second: [Int]) -> Value {
+  :list([:record([ints(first)]), :record([ints(second)])])
+}
+
+test "a set of several ranges is put in order inside a list of records" {
+  shape = list(record([field("codes", set(ranges([(5, 9), (0, 4)]), 0, 2))]), 1, 2)
+  expect shape.pack(two_records([0, 9], [5])) fails Mismatch {
+    path: "[0].codes[1]",
+    problem: :out_of_order,
+  }
+
+  expect shape.put_in_order(two_records([0, 9], [5])) == two_records([9, 0], [5])
+  expect shape.pack(two_records([9, 0], [5])) == Number(137)
+  expect shape.put_in_order(two_records([0, 9], [10])) fails Mismatch {
+    path: "[1].codes[0]",
+    problem: :in_no_range(10),
+  }
+}

@@ -162,3 +162,24 @@ test "a wide record with runs of alike fields has each at its own place" (seed: 
   expect shape.count.to_nat() == model.count(plan)
   expect shape.field(model.name_of(at)).get(shape.pack(value)) == model.part_of(value, [:field(at)])
 }
+
+test "an item that has just one value is read and replaced, if the list is long enough" {
+  shape = list(range(7, 7), 1, 4)
+  third = shape.place().item(2)
+  expect shape.count == Number(4)
+  expect third.get(Number(1)) is none
+  expect third.get(Number(2)) == :int(7) and third.get(Number(3)) == :int(7)
+  expect third.replace(Number(3), :int(7)) == Number(3)
+  expect third.replace(Number(1), :int(7)) fails Missing {}
+  expect third.replace(Number(3), :int(8)) fails Mismatch { problem: :out_of_range(8, 7, 7), .. }
+}
+
+test "the fields at the end of a run of alike ones, and after it, are replaced" {
+  alike = List.filled_by(17, at => field("f{at + 1}", range(1, 3)))
+  shape = record(alike + [field("f18", range(1, 4)), field("f19", flag())])
+  expect shape.count == Number(1_033_121_304)
+  expect shape.bits() == 30 and shape.bit_field_bits() == 37
+  expect shape.field("f17").replace(Number(0), :int(2)) == Number(43_046_721)
+  expect shape.field("f18").replace(Number(0), :int(4)) == Number(387_420_489)
+  expect shape.field("f19").replace(Number(0), :flag(true)) == Number(516_560_652)
+}
