@@ -274,7 +274,7 @@ does. The tests use a plain model (model.tests) on generated shapes.
 - **The order of the numbers** (packing.stet, ranges.stet and selections.stet). The model lists
   every value of a small shape, and counts them for a large one. That `labels` numbers its names as
   they're listed is proved outright.
-- **The size as bit fields** (report.stet). The model works out how many bits each value would fill,
+- **The size as bit fields** (bit_fields.stet). The model works out how many bits each value would fill,
   and takes the most.
 
 These are only tested:

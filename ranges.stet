@@ -30,6 +30,13 @@ fn sort_ranges(bounds: [(Int, Int)]) -> List<Size> fails BadShape {
   order
 }
 
+// The lowest integer and the highest.
+fn Ranges.span(self) -> (Int, Int) {
+  claim result == (lowest_of(@bounds), highest_of(@bounds)) and result.0 <= result.1
+
+  (@bounds[@lowest_first[0]].0, @bounds[@lowest_first[@bounds.size - 1]].1)
+}
+
 fn Ranges.pack(self, n: Int) -> Number fails Mismatch {
   claim succeeds == in_any_range(@bounds, n)
   claim if succeeds { result.value() == ranges_number(@bounds, n) }

@@ -30,8 +30,9 @@ pub data ReportRow {
 pub fn Shape.report(self) -> Report {
   claim terminates
   claim never panics
-  claim result.bits == @bits() and result.whole.exact_bit_field_bits.value() == bit_field_size(self)
-  claim result.whole.bit_field_bits == min(bit_field_size(self), Int.max_value())
+  claim result.bits == @bits()
+  claim result.whole.exact_bit_field_bits.value() == bit_field_bits_of(@kind)
+  claim result.whole.bit_field_bits == min(bit_field_bits_of(@kind), Int.max_value())
   claim result.whole.count.value() == @count.value()
 
   // Packing never takes more room than bit fields do.
@@ -59,23 +60,6 @@ pub fn Shape.report(self) -> Report {
   Report { bits: @bits(), whole: @row(""), parts: @part_rows(levels), levels, has_unlisted_parts }
 }
 
-// The size with ordinary bit fields, where each range, flag, tag and list length is rounded up to
-// whole bits. A choice's cases share their room, and a list has room for its longest size. So do
-// an arrangement and a set, but a set takes one bit for each of its item's values if that's fewer.
-// Several ranges take what one range from their lowest integer to their highest would.
-//
-// A size of 2^63 or more is given as the largest Int, and a report has it exactly. Only a shape
-// whose longest value no memory could hold is that large, such as a huge list of full sets.
-pub fn Shape.bit_field_bits(self) -> Int {
-  claim result == min(bit_field_size(self), Int.max_value())
-
-  if @unpacked_bits.to_u64() is some(word) and word <= u64(Int.max_value()) {
-    Int(word)
-  } else {
-    Int.max_value()
-  }
-}
-
 fn Shape.row(self, take path: Text) -> ReportRow {
   ReportRow {
     path,
@@ -83,7 +67,7 @@ fn Shape.row(self, take path: Text) -> ReportRow {
     count: @count,
     exact_bits: @count.log2(),
     bit_field_bits: @bit_field_bits(),
-    exact_bit_field_bits: @unpacked_bits,
+    exact_bit_field_bits: @exact_bit_field_bits,
   }
 }
 
@@ -256,8 +240,8 @@ pub Report is Shown {
     cells.push(@whole.cells("total", short_count(@whole.count, edit power)))
     lines = unicode.format_table(cells, [:left, :left, :right, :right, :right])
     packed = Int(@bits).with_noun("bit", "bits")
-    unpacked = "{@whole.exact_bit_field_bits}".with_commas()
-    text = "{lines}\nPacked, it takes {packed}. As bit fields, it takes {unpacked}."
+    as_bit_fields = "{@whole.exact_bit_field_bits}".with_commas()
+    text = "{lines}\nPacked, it takes {packed}. As bit fields, it takes {as_bit_fields}."
     if not @has_unlisted_parts { return text }
     "{text}\nParts more than {Int(@levels).with_noun("level")} deep aren't listed."
   }
@@ -323,44 +307,4 @@ spec fn row_count(parts: [Field], levels: Int) -> Int {
 
   if levels <= 0 { return 0 }
   parts.sum(part => 1 + row_count(parts_of(part.shape.kind), levels - 1))
-}
-
-// The size as bit fields. `big.bit_size(n)` is how many bits hold the numbers 0 to n.
-spec fn bit_field_size(shape: Shape) -> Int {
-  claim result >= 0
-
-  match shape.kind {
-    :range(low, high) => big.bit_size(high - low)
-    :ranges(several) => big.bit_size(highest_of(several.bounds) - lowest_of(several.bounds))
-    :flag => 1
-    :optional(inner) => 1 + bit_field_size(inner)
-    :record(fields) => fields_size(fields)
-    :choice(choice) => big.bit_size(choice.cases.size - 1) + widest_payload(choice.cases)
-    :list(item, min_size, max_size) => list_size(item, min_size, max_size)
-    :selection(Selection { style, item, min_size, max_size }) => {
-      as_list = list_size(item, min_size, max_size)
-      if style == :set { min(as_list, item.count.value()) } else { as_list }
-    }
-  }
-}
-
-spec fn list_size(item: Shape, min_size: Size, max_size: Size) -> Int {
-  claim result >= 0
-
-  big.bit_size(max_size - min_size) + max_size * bit_field_size(item)
-}
-
-spec fn fields_size(fields: [Field]) -> Int {
-  claim result >= 0
-
-  fields.sum(field => bit_field_size(field.shape))
-}
-
-spec fn widest_payload(cases: [Case]) -> Int {
-  claim result >= 0
-
-  if cases.size == 0 { return 0 }
-  others = widest_payload(cases[..cases.size - 1])
-  payload = cases[cases.size - 1].payload else return others
-  max(others, bit_field_size(payload))
 }

@@ -5,10 +5,10 @@ part of radix
 // shares its parts with the original, so one shape can be used in many others.
 //
 // A small shape can therefore have trillions of paths through it. So it keeps its count and its
-// size as bit fields, `unpacked_bits`, and each is worked out just once, from those of its parts.
-pub type Shape { kind: Frozen<Kind>, pub readonly count: Number, unpacked_bits: Number }
+// size as bit fields, and each is worked out just once, from those of its parts.
+pub type Shape { kind: Frozen<Kind>, pub readonly count: Number, exact_bit_field_bits: Number }
   claim @count.value() == count_of(@kind) and @count.value() > 0
-  claim @unpacked_bits.value() == bit_field_size(self)
+  claim @exact_bit_field_bits.value() == bit_field_bits_of(@kind)
 
 type Kind =
   | range(Int, Int)
@@ -80,7 +80,8 @@ pub fn range(low: Int, high: Int) -> Shape fails BadShape {
   if low > high { fail :reversed_bounds(low, high) }
   last = u64(i128(high) - low)
   count = Number(last).plus(Number(1))
-  Shape { kind: Frozen.of(:range(low, high)), count, unpacked_bits: bits_to_hold(last) }
+  exact_bit_field_bits = compute_range_bit_field_bits(low, high)
+  Shape { kind: Frozen.of(:range(low, high)), count, exact_bit_field_bits }
 }
 
 // The integers in any of several ranges, each given as `(low, high)` and including both. They're
@@ -116,9 +117,9 @@ pub fn ranges(bounds: [(Int, Int)]) -> Shape fails BadShape {
   }
 
   lowest_first = sort_ranges(bounds)
-  span = range(bounds[lowest_first[0]].0, bounds[lowest_first[bounds.size - 1]].1)
-  kind = Kind.ranges(Ranges { bounds: copy bounds, starts, lowest_first })
-  Shape { kind: Frozen.of(kind), count, unpacked_bits: span.unpacked_bits }
+  several = Ranges { bounds: copy bounds, starts, lowest_first }
+  exact_bit_field_bits = compute_ranges_bit_field_bits(several)
+  Shape { kind: Frozen.of(:ranges(several)), count, exact_bit_field_bits }
 }
 
 // False or true.
@@ -128,7 +129,8 @@ pub fn flag() -> Shape {
   claim result.count.value() == 2
   claim every value: Value { result.fits(value) == (value is :flag(_)) }
 
-  Shape { kind: Frozen.of(:flag), count: Number(2), unpacked_bits: Number(1) }
+  exact_bit_field_bits = compute_flag_bit_field_bits()
+  Shape { kind: Frozen.of(:flag), count: Number(2), exact_bit_field_bits }
 }
 
 // Either nothing, or a value of `inner`.
@@ -141,8 +143,8 @@ pub fn optional(take inner: Shape) -> Shape {
   }
 
   count = inner.count.plus(Number(1))
-  unpacked_bits = inner.unpacked_bits.plus(Number(1))
-  Shape { kind: Frozen.of(:optional(inner)), count, unpacked_bits }
+  exact_bit_field_bits = compute_optional_bit_field_bits(inner)
+  Shape { kind: Frozen.of(:optional(inner)), count, exact_bit_field_bits }
 }
 
 pub fn field(name: Str, take shape: Shape) -> Field {
@@ -174,8 +176,8 @@ pub fn record(take fields: List<Field>) -> Shape fails BadShape {
   }
 
   count = count_fields(fields)
-  unpacked_bits = fields_bits(fields)
-  Shape { kind: Frozen.of(:record(fields)), count, unpacked_bits }
+  exact_bit_field_bits = compute_record_bit_field_bits(fields)
+  Shape { kind: Frozen.of(:record(fields)), count, exact_bit_field_bits }
 }
 
 // A case that carries a value.
@@ -223,10 +225,10 @@ pub fn choice(take cases: List<Case>) -> Shape fails BadShape {
     count = count.plus(case.payload?.count else Number(1))
   }
 
-  unpacked_bits = bits_to_hold(u64(cases.size - 1)).plus(payload_bits(cases))
   with_payloads = find_payloads(cases)
-  kind = Kind.choice(Choice { cases, starts, positions, with_payloads })
-  Shape { kind: Frozen.of(kind), count, unpacked_bits }
+  own = Choice { cases, starts, positions, with_payloads }
+  exact_bit_field_bits = compute_choice_bit_field_bits(own)
+  Shape { kind: Frozen.of(:choice(own)), count, exact_bit_field_bits }
 }
 
 // One of several names.
@@ -270,8 +272,8 @@ pub fn list(take item: Shape, min_size: Size, max_size: Size) -> Shape fails Bad
   if min_size > max_size { fail :reversed_bounds(min_size, max_size) }
   proof geometric_series(item.count.value(), min_size, max_size)
   count = count_lists(item.count, min_size, max_size)
-  unpacked_bits = list_bits(item, min_size, max_size)
-  Shape { kind: Frozen.of(:list(item, min_size, max_size)), count, unpacked_bits }
+  exact_bit_field_bits = compute_list_bit_field_bits(item, min_size, max_size)
+  Shape { kind: Frozen.of(:list(item, min_size, max_size)), count, exact_bit_field_bits }
 }
 
 // From `min_size` to `max_size` different values of `item`, listed in the order of their numbers.
@@ -315,13 +317,10 @@ fn selection_shape(style: Style, take item: Shape, min_size: Size, max_size: Siz
   if min_size > max_size { fail :reversed_bounds(min_size, max_size) }
   if item.count.is_below(Number(u64(max_size))) { fail :too_few_items(item.count, max_size) }
 
-  // As bit fields, a set can have one bit for each of its item's values.
-  as_list = list_bits(item, min_size, max_size)
-  unpacked_bits = if style == :set and item.count.is_below(as_list) { item.count } else { as_list }
-
   selection = Selection { style, item, min_size, max_size }
   count = selection.run_of(max_size).end()
-  Shape { kind: Frozen.of(:selection(selection)), count, unpacked_bits }
+  exact_bit_field_bits = compute_selection_bit_field_bits(selection)
+  Shape { kind: Frozen.of(:selection(selection)), count, exact_bit_field_bits }
 }
 
 // The packed size, which is the fewest bits that can hold every number below the count.
@@ -376,46 +375,6 @@ fn count_lists(radix: Number, min_size: Size, max_size: Size) -> Number {
   if radix.to_u64() == 1 { return Number(u64(max_size - min_size + 1)) }
   span = radix.times(radix.pow(max_size)).minus(radix.pow(min_size))
   span.div_rem(radix.minus(Number(1))).0
-}
-
-fn bits_to_hold(largest: u64) -> Number {
-  claim result.value() == big.bit_size(largest)
-
-  bits = largest.bit_width()
-  proof big.power_of_two_is_shift(bits)
-  proof big.bit_size_from_bounds(largest, bits)
-  Number(u64(bits))
-}
-
-// As bit fields, a record's fields lie side by side.
-fn fields_bits(fields: [Field]) -> Number {
-  claim result.value() == fields_size(fields)
-
-  var sum = Number(0)
-  for field in fields { sum = sum.plus(field.shape.unpacked_bits) }
-  sum
-}
-
-// As bit fields, a list has a length, and room for its longest size.
-fn list_bits(item: Shape, min_size: Size, max_size: Size) -> Number {
-  proved require min_size <= max_size
-  claim result.value() == list_size(item, min_size, max_size)
-
-  bits_to_hold(u64(max_size - min_size)).plus(Number(u64(max_size)).times(item.unpacked_bits))
-}
-
-// As bit fields, a choice's payloads share their room.
-fn payload_bits(cases: [Case]) -> Number {
-  claim result.value() == widest_payload(cases)
-
-  var widest = Number(0)
-  for case in cases {
-    if case.payload is some(payload) and widest.is_below(payload.unpacked_bits) {
-      widest = payload.unpacked_bits
-    }
-  }
-
-  widest
 }
 
 // The claims above are written in terms of these definitions, which are never compiled.

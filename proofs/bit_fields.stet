@@ -5,13 +5,13 @@ part of radix
 proof fn packing_never_loses(shape: Shape, bits: Int) {
   require bits == 0 or big.power(2, bits - 1) < shape.count.value()
 
-  claim bits <= bit_field_size(shape)
+  claim bits <= bit_field_bits_of(shape.kind)
 
   bit_fields_have_room(shape)
 }
 
 proof fn bit_fields_have_room(shape: Shape) {
-  claim shape.count.value() <= big.power(2, bit_field_size(shape))
+  claim shape.count.value() <= big.power(2, bit_field_bits_of(shape.kind))
 
   match shape.kind {
     :range(low, high) => big.bit_size_upper_bound(high - low)
@@ -24,7 +24,7 @@ proof fn bit_fields_have_room(shape: Shape) {
     :record(fields) => fields_have_room(fields)
     :choice(choice) => {
       cases_have_room(choice.cases)
-      tag_has_room(choice.cases.size, widest_payload(choice.cases))
+      tag_has_room(choice.cases.size, payload_bit_field_bits(choice.cases))
     }
     :list(item, min_size, max_size) => {
       bit_fields_have_room(item)
@@ -41,13 +41,13 @@ proof fn bit_fields_have_room(shape: Shape) {
 }
 
 proof fn list_fields_have_room(item: Shape, min_size: Size, max_size: Size) {
-  require item.count.value() <= big.power(2, bit_field_size(item)), min_size <= max_size
+  require item.count.value() <= big.power(2, bit_field_bits_of(item.kind)), min_size <= max_size
 
   claim lists_count(item.count.value(), min_size, max_size)
-    <= big.power(2, list_size(item, min_size, max_size))
+    <= big.power(2, list_bit_field_bits(item, min_size, max_size))
 
-  lists_have_room(item.count.value(), bit_field_size(item), min_size, max_size)
-  tag_has_room(max_size - min_size + 1, max_size * bit_field_size(item))
+  lists_have_room(item.count.value(), bit_field_bits_of(item.kind), min_size, max_size)
+  tag_has_room(max_size - min_size + 1, max_size * bit_field_bits_of(item.kind))
 }
 
 // There are no more sets or arrangements than there are lists.
@@ -113,7 +113,7 @@ proof fn sets_split(radix: Int, min_size: Int, max_size: Int) {
 }
 
 proof fn fields_have_room(fields: [Field]) {
-  claim fields_count(fields) <= big.power(2, fields_size(fields))
+  claim fields_count(fields) <= big.power(2, record_bit_field_bits(fields))
 
   if fields.size > 0 {
     first = fields[0].shape
@@ -121,24 +121,24 @@ proof fn fields_have_room(fields: [Field]) {
     fields_have_room(fields[1..])
     product_has_room(
       first.count.value(),
-      bit_field_size(first),
+      bit_field_bits_of(first.kind),
       fields_count(fields[1..]),
-      fields_size(fields[1..]),
+      record_bit_field_bits(fields[1..]),
     )
   }
 }
 
 // No case has more values than the widest one has patterns.
 proof fn cases_have_room(cases: [Case]) {
-  claim cases_count(cases) <= cases.size * big.power(2, widest_payload(cases))
+  claim cases_count(cases) <= cases.size * big.power(2, payload_bit_field_bits(cases))
 
   if cases.size > 0 {
     others = cases[..cases.size - 1]
     cases_have_room(others)
-    big.power_of_two_is_monotonic(widest_payload(others), widest_payload(cases))
+    big.power_of_two_is_monotonic(payload_bit_field_bits(others), payload_bit_field_bits(cases))
     if cases[cases.size - 1].payload is some(payload) {
       bit_fields_have_room(payload)
-      big.power_of_two_is_monotonic(bit_field_size(payload), widest_payload(cases))
+      big.power_of_two_is_monotonic(bit_field_bits_of(payload.kind), payload_bit_field_bits(cases))
     }
   }
 }
