@@ -71,6 +71,21 @@ fn Shape.row(self, take path: Text) -> ReportRow {
   }
 }
 
+fn Shape.description(self) -> Text {
+  var prefix = ""
+  match @skip_optionals(() => prefix.add("optional ")) {
+    :range(low, high) => prefix + bounds_text(low, high)
+    :ranges(several) => "{prefix}{several.bounds.size} ranges"
+    :flag => "{prefix}flag"
+    :optional(_) => panic("optional parts were skipped")
+    :record(fields) => "{prefix}record of {fields.size}"
+    :choice(choice) => "{prefix}choice of {choice.cases.size}"
+    :list(_, min_size, max_size) => "{prefix}list of {bounds_text(min_size, max_size)}"
+    :selection(Selection { style, min_size, max_size, .. }) =>
+      "{prefix}{style.name} of {bounds_text(min_size, max_size)}"
+  }
+}
+
 // Returns how many levels a report lists, and whether any part is deeper.
 fn Shape.levels_to_list(self) -> (Size, Bool) {
   spec own = parts_of(@kind)
@@ -116,7 +131,7 @@ fn Shape.levels_to_list(self) -> (Size, Bool) {
 
 // The parts one level further down, or none if there are more than `room`. They're counted before
 // any is copied, since each holds its name and its count, and a level that doesn't fit has no rows.
-fn next_level(level: [Field], room: Size) -> List<Field>? {
+fn next_level(level: [Part], room: Size) -> List<Part>? {
   proved require room <= max_rows
   claim (result is none) == (parts_inside(level).size > room)
   claim if result is some(next) { identical(next, parts_inside(level)) }
@@ -165,69 +180,6 @@ fn Shape.push_parts(self, path: Str, levels: Size, edit pending: List<PendingPar
   }
 }
 
-// The shape's own parts, each with the name that it has in a path.
-fn Shape.parts(self) -> List<Field> {
-  claim identical(result, parts_of(@kind))
-
-  var kind = @kind
-  loop {
-    invariant identical(parts_of(kind), parts_of(@kind))
-
-    match kind {
-      :range(_, _) | :ranges(_) | :flag => return []
-      :optional(inner) => kind = inner.kind
-      :record(fields) => return copy fields
-      :choice(choice) => return choice.parts()
-      :list(item, _, _) | :selection(Selection { item, .. }) => return [field("[]", item)]
-    }
-  }
-}
-
-fn Shape.part_count(self) -> Size {
-  claim result == parts_of(@kind).size
-
-  var kind = @kind
-  loop {
-    invariant identical(parts_of(kind), parts_of(@kind))
-
-    match kind {
-      :range(_, _) | :ranges(_) | :flag => return 0
-      :optional(inner) => kind = inner.kind
-      :record(fields) => return fields.size
-      :choice(choice) => return choice.with_payloads.size
-      :list(_, _, _) | :selection(_) => return 1
-    }
-  }
-}
-
-fn Choice.parts(self) -> List<Field> {
-  claim identical(result, payloads(@cases))
-
-  @with_payloads.map(at => {
-    field(@cases[at].name, @cases[at].payload else panic("the case holds a value"))
-  })
-}
-
-fn Shape.description(self) -> Text {
-  var kind = @kind, prefix = ""
-  loop {
-    match kind {
-      :range(low, high) => return prefix + bounds_text(low, high)
-      :ranges(several) => return "{prefix}{several.bounds.size} ranges"
-      :flag => return "{prefix}flag"
-      :optional(inner) => {
-        prefix.add("optional ")
-        kind = inner.kind
-      }
-      :record(fields) => return "{prefix}record of {fields.size}"
-      :choice(choice) => return "{prefix}choice of {choice.cases.size}"
-      :list(_, min_size, max_size) => return "{prefix}list of {bounds_text(min_size, max_size)}"
-      :selection(Selection { style, min_size, max_size, .. }) =>
-        return "{prefix}{style.name} of {bounds_text(min_size, max_size)}"
-    }
-  }
-}
-
 pub Report is Shown {
   fn text(self) -> Text {
     claim terminates
@@ -269,39 +221,8 @@ fn short_count(count: Number, edit power: PowerOfTen) -> Text {
   "{digits / 100}.{(digits % 100).zero_pad(2)}e{dropped + 2}"
 }
 
-// The parts at level 1.
-spec fn parts_of(kind: Kind) -> [Field] {
-  claim result.size <= Size.max_items()
-
-  match kind {
-    :range(_, _) | :ranges(_) | :flag => []
-    :optional(inner) => parts_of(inner.kind)
-    :record(fields) => fields
-    :choice(choice) => payloads(choice.cases)
-    :list(item, _, _) | :selection(Selection { item, .. }) => [Field { name: "[]", shape: item }]
-  }
-}
-
-spec fn payloads(cases: [Case]) -> [Field] {
-  claim result.size <= cases.size
-
-  last = cases.last() else return []
-  others = payloads(cases[..cases.size - 1])
-  shape = last.payload else return others
-  others + [Field { name: last.name, shape }]
-}
-
-// Whether `positions` picks out the cases that hold a value, in their order.
-spec fn are_payloads(cases: [Case], positions: [Size]) -> Bool {
-  positions.size == payloads(cases).size and every i, at in positions {
-    at < cases.size
-      and cases[at].payload is some(shape)
-      and identical(payloads(cases)[i], Field { name: cases[at].name, shape })
-  }
-}
-
 // How many rows it takes to list `levels` levels, of which `parts` is the first.
-spec fn row_count(parts: [Field], levels: Int) -> Int {
+spec fn row_count(parts: [Part], levels: Int) -> Int {
   claim result >= 0
   decreases max(levels, 0)
 
