@@ -4,7 +4,7 @@
 pub module
 
 part shapes, values, packing, unpacking, ranges, selections, ordering, storage, places, members
-part bit_fields, parts, report
+part bit_fields, parts, levels, report, printing
 part proofs/counting, proofs/numbering, proofs/reading, proofs/replacing, proofs/bit_fields
 part proofs/levels, proofs/selecting, proofs/membership, proofs/ranging
 

@@ -1,8 +1,6 @@
-// Shows a shape's packed size beside that of ordinary bit fields, and what each part contributes.
+// Builds a report, which has a shape's packed size beside that of ordinary bit fields, and a row
+// for what each part contributes.
 part of radix
-
-// A report lists as many whole levels as fit in this many rows, and always lists level 1.
-const max_rows = 10_000
 
 // `bits` is the packed size. `parts` lists each field, each case that holds a value and each list's
 // item, followed by the parts inside it, down to level `levels`. The whole shape's own parts are at
@@ -86,67 +84,6 @@ fn Shape.description(self) -> Text {
   }
 }
 
-// Returns how many levels a report lists, and whether any part is deeper.
-fn Shape.levels_to_list(self) -> (Size, Bool) {
-  spec own = parts_of(@kind)
-
-  claim own.size <= row_count(own, result.0) <= max(max_rows, own.size)
-  claim result.0 == 0 or row_count(own, result.0 - 1) < row_count(own, result.0)
-  claim if result.1 {
-    row_count(own, result.0 + 1) > max(max_rows, row_count(own, result.0))
-  } else {
-    every levels: Int { row_count(own, levels) <= row_count(own, result.0) }
-  }
-
-  var level = @parts(), levels = 0, rows = 0
-  while not level.is_empty() {
-    invariant own.size <= rows + level.size <= max(max_rows, own.size)
-
-    // Every row is either counted already, or is in `level` or below it.
-    invariant every depth: Int {
-      if depth >= levels {
-        row_count(own, depth) == rows + row_count(level, depth - levels)
-      } else {
-        row_count(own, depth) <= rows
-      }
-    }
-
-    decreases max(max_rows, own.size) - rows
-
-    prove every depth: Int {
-      if depth > 0 {
-        row_count(level, depth) == level.size + row_count(parts_inside(level), depth - 1)
-      }
-    } by {
-      if depth > 0 { rows_by_level(level, depth) }
-    }
-
-    levels += 1
-    rows += level.size
-    level = next_level(level, max(max_rows - rows, 0)) else return (levels, true)
-  }
-
-  (levels, false)
-}
-
-// The parts one level further down, or none if there are more than `room`. They're counted before
-// any is copied, since each holds its name and its count, and a level that doesn't fit has no rows.
-fn next_level(level: [Part], room: Size) -> List<Part>? {
-  proved require room <= max_rows
-  claim (result is none) == (parts_inside(level).size > room)
-  claim if result is some(next) { identical(next, parts_inside(level)) }
-
-  var size = 0
-  for at, part in level {
-    invariant size <= room and size == parts_inside(level[..at]).size
-
-    size += part.shape.part_count()
-    if size > room { return none }
-  }
-
-  level.flat_map(part => part.shape.parts())
-}
-
 // A part that's still to be listed, along with `levels_below` levels of the parts inside it.
 data PendingPart { path: Text, shape: Shape, levels_below: Size }
 
@@ -178,54 +115,4 @@ fn Shape.push_parts(self, path: Str, levels: Size, edit pending: List<PendingPar
     part_path = join_paths(path, part.name)
     pending.push(PendingPart { path: part_path, shape: part.shape, levels_below: levels - 1 })
   }
-}
-
-pub Report is Shown {
-  fn text(self) -> Text {
-    claim terminates
-    claim never panics except ["deep recursion"]
-
-    var cells: List<List<Text>> = [["part", "shape", "values", "bits", "as bit fields"]]
-    var power = PowerOfTen()
-    counts = short_counts(@parts, edit power)
-    for at, row in @parts { cells.push(row.cells(row.path, counts[at])) }
-    cells.push(@whole.cells("total", short_count(@whole.count, edit power)))
-    lines = unicode.format_table(cells, [:left, :left, :right, :right, :right])
-    packed = Int(@bits).with_noun("bit", "bits")
-    as_bit_fields = "{@whole.exact_bit_field_bits}".with_commas()
-    text = "{lines}\nPacked, it takes {packed}. As bit fields, it takes {as_bit_fields}."
-    if not @has_unlisted_parts { return text }
-    "{text}\nParts more than {Int(@levels).with_noun("level")} deep aren't listed."
-  }
-}
-
-fn ReportRow.cells(self, name: Str, count: Str) -> List<Text> {
-  [name, @description, count, @exact_bits.to_fixed(2), "{@exact_bit_field_bits}"]
-}
-
-// It takes the shortest counts first, so that `power` only has to rise.
-fn short_counts(rows: [ReportRow], edit power: PowerOfTen) -> List<Text> {
-  claim result.size == rows.size
-
-  var counts = List.filled(rows.size, Text())
-  order = List.filled_by(rows.size, at => at).sorted_by(at => rows[at].count.bit_length())
-  for at in order { counts[at] = short_count(rows[at].count, edit power) }
-
-  counts
-}
-
-// A count that's too long to read is cut to its first three digits, as in 1.84e19.
-fn short_count(count: Number, edit power: PowerOfTen) -> Text {
-  if count.to_u64() is some(n) and n < 1_000_000_000_000 { return Int(n).with_commas() }
-  (digits, dropped) = decimals.first_digits_by_logarithm(count) else power.first_digits(count)
-  "{digits / 100}.{(digits % 100).zero_pad(2)}e{dropped + 2}"
-}
-
-// How many rows it takes to list `levels` levels, of which `parts` is the first.
-spec fn row_count(parts: [Part], levels: Int) -> Int {
-  claim result >= 0
-  decreases max(levels, 0)
-
-  if levels <= 0 { return 0 }
-  parts.sum(part => 1 + row_count(parts_of(part.shape.kind), levels - 1))
 }
