@@ -7,10 +7,9 @@ pub Report is Shown {
     claim never panics except ["deep recursion"]
 
     var cells: List<List<Text>> = [["part", "shape", "values", "bits", "as bit fields"]]
-    var power = PowerOfTen()
-    counts = short_counts(@parts, edit power)
+    counts = decimals.shorten_all(@counts())
     for at, row in @parts { cells.push(row.cells(row.path, counts[at])) }
-    cells.push(@whole.cells("total", short_count(@whole.count, edit power)))
+    cells.push(@whole.cells("total", counts[@parts.size]))
     lines = unicode.format_table(cells, [:left, :left, :right, :right, :right])
     packed = Int(@bits).with_noun("bit", "bits")
     as_bit_fields = "{@whole.exact_bit_field_bits}".with_commas()
@@ -20,24 +19,16 @@ pub Report is Shown {
   }
 }
 
-fn ReportRow.cells(self, name: Str, count: Str) -> List<Text> {
-  [name, @description, count, @exact_bits.to_fixed(2), "{@exact_bit_field_bits}"]
-}
+// Each row's count, and then the total's. They're borrowed, since one can take megabytes.
+fn Report.counts(self) -> List<read Number> {
+  claim result.size == @parts.size + 1
 
-// It takes the shortest counts first, so that `power` only has to rise.
-fn short_counts(rows: [ReportRow], edit power: PowerOfTen) -> List<Text> {
-  claim result.size == rows.size
-
-  var counts = List.filled(rows.size, Text())
-  order = List.filled_by(rows.size, at => at).sorted_by(at => rows[at].count.bit_length())
-  for at in order { counts[at] = short_count(rows[at].count, edit power) }
-
+  var counts = List<read Number>()
+  for row in @parts { counts.push(row.count) }
+  counts.push(@whole.count)
   counts
 }
 
-// A count that's too long to read is cut to its first three digits, as in 1.84e19.
-fn short_count(count: Number, edit power: PowerOfTen) -> Text {
-  if count.to_u64() is some(n) and n < 1_000_000_000_000 { return Int(n).with_commas() }
-  (digits, dropped) = decimals.first_digits_by_logarithm(count) else power.first_digits(count)
-  "{digits / 100}.{(digits % 100).zero_pad(2)}e{dropped + 2}"
+fn ReportRow.cells(self, name: Str, count: Str) -> List<Text> {
+  [name, @description, count, @exact_bits.to_fixed(2), "{@exact_bit_field_bits}"]
 }

@@ -12,7 +12,7 @@ import big { Nat }
 import unicode
 import ./arrangements
 import ./binomials { Binomial, choose }
-import ./decimals { PowerOfTen }
+import ./decimals
 import ./digits { Digits, Radix }
 import ./number { values_of }
 import ./sets

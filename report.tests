@@ -245,10 +245,7 @@ test "lists that nest 100,000 deep have a row at each of 10,000 levels" {
     == "Parts more than 10,000 levels deep aren't listed."
 }
 
-fn printed_count(count: Number) -> Text {
-  var power = PowerOfTen()
-  short_count(count, edit power)
-}
+fn printed_count(count: Number) -> Text { decimals.shorten_all([count])[0] }
 
 test "a count beyond a float's range still has its exact bits" {
   report = list(range(1, 5), 1000, 1000).report()
