@@ -102,10 +102,13 @@ fn count_skipped(later: [Number], digit: Number) -> Size {
   low
 }
 
+// No more numbers in a row than this have a product that fits in a word, since 21! is above 2^64.
+const max_batch_size = 20
+
 // Multiplies a radix by the ones that follow it, for as long as that fits in a word.
 fn rising_batch(radix: Radix) -> Radix {
   var batch = radix
-  for step in 1..20 {
+  for step in 1..max_batch_size {
     next = radix.checked_add(u64(step)) else break
     batch = batch.checked_mul(next) else break
   }

@@ -68,7 +68,7 @@ pub fn Place.field(self, name: Str) -> Place fails NoSuchPart {
   }
 
   if @shape.kind is :record(fields) and fields.find_where(field => field.name == name) is some(at) {
-    stride = count_fields(fields[..at])
+    stride = compute_fields_count(fields[..at])
     step = Step { turn: :field(at), start: Number(0), end: @shape.count, stride }
     return @enter(step, fields[at].shape)
   }
@@ -117,7 +117,7 @@ pub fn Place.item(self, at: Int) -> Place fails NoSuchPart {
 
   if @shape.kind is :list(item, min_size, max_size) and 0 <= at < max_size {
     // The lists that are too short to have this item come first.
-    start = count_lists(item.count, min_size, at)
+    start = compute_lists_count(item.count, min_size, at)
     step = Step { turn: :item(at), start, end: @shape.count, stride: item.count.pow(at) }
     return @enter(step, item)
   }

@@ -3,8 +3,9 @@
 
 pub module
 
-part shapes, values, packing, unpacking, ranges, selections, ordering, storage, places, members
-part bit_fields, parts, levels, report, printing
+part shapes, values, counting, bit_fields, ranges, selections
+part packing, unpacking, ordering, storage, places, members
+part report, parts, levels, printing
 part proofs/counting, proofs/numbering, proofs/reading, proofs/replacing, proofs/bit_fields
 part proofs/levels, proofs/selecting, proofs/membership, proofs/ranging
 

@@ -9,6 +9,17 @@ type Selection { style: Style, item: Shape, min_size: Size, max_size: Size }
 // The values of one size have `count` numbers in a row, from `start`. Shorter values come first.
 type Run { size: Size, start: Number, count: Number }
 
+fn selection_shape(style: Style, take item: Shape, min_size: Size, max_size: Size) -> Shape
+    fails BadShape {
+  if min_size > max_size { fail :reversed_bounds(min_size, max_size) }
+  if item.count.is_below(Number(u64(max_size))) { fail :too_few_items(item.count, max_size) }
+
+  selection = Selection { style, item, min_size, max_size }
+  count = selection.run_of(max_size).end()
+  exact_bit_field_bits = compute_selection_bit_field_bits(selection)
+  Shape { kind: Frozen.of(:selection(selection)), count, exact_bit_field_bits }
+}
+
 fn Selection.run_of(self, size: Size) -> Run {
   proved require @min_size <= size <= @max_size
   claim result.size == size and @has_run(result)

@@ -1,4 +1,4 @@
-// Describes values, and counts them.
+// Shapes, and the calls that describe them.
 part of radix
 
 // Describes a set of values. `count` is how many there are, and they're numbered from 0. A copy
@@ -175,7 +175,7 @@ pub fn record(take fields: List<Field>) -> Shape fails BadShape {
     if not names.add(field.name) { fail :repeated_name(field.name) }
   }
 
-  count = count_fields(fields)
+  count = compute_fields_count(fields)
   exact_bit_field_bits = compute_record_bit_field_bits(fields)
   Shape { kind: Frozen.of(:record(fields)), count, exact_bit_field_bits }
 }
@@ -271,7 +271,7 @@ pub fn list(take item: Shape, min_size: Size, max_size: Size) -> Shape fails Bad
 
   if min_size > max_size { fail :reversed_bounds(min_size, max_size) }
   proof geometric_series(item.count.value(), min_size, max_size)
-  count = count_lists(item.count, min_size, max_size)
+  count = compute_lists_count(item.count, min_size, max_size)
   exact_bit_field_bits = compute_list_bit_field_bits(item, min_size, max_size)
   Shape { kind: Frozen.of(:list(item, min_size, max_size)), count, exact_bit_field_bits }
 }
@@ -312,46 +312,12 @@ pub fn arrangement(take item: Shape, min_size: Size, max_size: Size) -> Shape fa
   selection_shape(:arrangement, item, min_size, max_size)
 }
 
-fn selection_shape(style: Style, take item: Shape, min_size: Size, max_size: Size) -> Shape
-    fails BadShape {
-  if min_size > max_size { fail :reversed_bounds(min_size, max_size) }
-  if item.count.is_below(Number(u64(max_size))) { fail :too_few_items(item.count, max_size) }
-
-  selection = Selection { style, item, min_size, max_size }
-  count = selection.run_of(max_size).end()
-  exact_bit_field_bits = compute_selection_bit_field_bits(selection)
-  Shape { kind: Frozen.of(:selection(selection)), count, exact_bit_field_bits }
-}
-
 // The packed size, which is the fewest bits that can hold every number below the count.
 pub fn Shape.bits(self) -> Size {
   claim @count.value() <= big.power(2, result)
   claim result == 0 or big.power(2, result - 1) < @count.value()
 
   @count.bits_to_count()
-}
-
-fn count_fields(fields: [Field]) -> Number {
-  claim result.value() == fields_count(fields)
-  decreases fields.size
-
-  // Multiplying two halves is much faster than taking many factors one by one, and a power is
-  // faster still. A wide record's fields are often alike.
-  if fields.size > 16 {
-    first = fields[0].shape.count
-    if fields.all(field => field.shape.count == first) {
-      proof equal_counts_make_a_power(fields, first)
-      return first.pow(fields.size)
-    }
-
-    half = fields.size / 2
-    proof fields_count_splits(fields, half)
-    return count_fields(fields[..half]).times(count_fields(fields[half..]))
-  }
-
-  var count = Number(1)
-  for field in reverse fields { count = field.shape.count.times(count) }
-  count
 }
 
 fn find_payloads(cases: [Case]) -> List<Size> {
@@ -365,38 +331,7 @@ fn find_payloads(cases: [Case]) -> List<Size> {
   found
 }
 
-// Adds up `radix` to the power of each allowed size, as a geometric series.
-fn count_lists(radix: Number, min_size: Size, max_size: Size) -> Number {
-  proved require radix.value() > 0
-  claim result.value() == lists_count(radix.value(), min_size, max_size)
-
-  proof geometric_series(radix.value(), min_size, max_size)
-  if max_size < min_size { return Number(0) }
-  if radix.to_u64() == 1 { return Number(u64(max_size - min_size + 1)) }
-  span = radix.times(radix.pow(max_size)).minus(radix.pow(min_size))
-  span.div_rem(radix.minus(Number(1))).0
-}
-
 // The claims above are written in terms of these definitions, which are never compiled.
-
-spec fn count_of(kind: Kind) -> Int {
-  match kind {
-    :range(low, high) => high - low + 1
-    :ranges(several) => ranges_count(several.bounds)
-    :flag => 2
-    :optional(inner) => 1 + inner.count.value()
-    :record(fields) => fields_count(fields)
-    :choice(choice) => cases_count(choice.cases)
-    :list(item, min_size, max_size) => lists_count(item.count.value(), min_size, max_size)
-    :selection(selection) => selection.count_shorter(selection.max_size + 1)
-  }
-}
-
-spec fn fields_count(fields: [Field]) -> Int {
-  claim result > 0
-
-  if fields.size == 0 { 1 } else { fields[0].shape.count.value() * fields_count(fields[1..]) }
-}
 
 spec fn case_count(case: Case) -> Int {
   claim result > 0
@@ -405,18 +340,6 @@ spec fn case_count(case: Case) -> Int {
 }
 
 spec fn cases_count(cases: [Case]) -> Int { cases.sum(case => case_count(case)) }
-
-// A list is either empty, if that's allowed, or one of `radix` items followed by a shorter list.
-spec fn lists_count(radix: Int, min_size: Int, max_size: Int) -> Int {
-  claim radix < 0 or result >= 0
-
-  if max_size < 0 { return 0 }
-  empty_lists(min_size) + radix * lists_count(radix, min_size - 1, max_size - 1)
-}
-
-spec fn empty_lists(min_size: Int) -> Int {
-  if min_size <= 0 { 1 } else { 0 }
-}
 
 spec fn are_distinct<Name: Exact + Equal>(names: [Name]) -> Bool {
   every j in 0..names.size {

@@ -1,7 +1,7 @@
 // Lemmas about counts.
 part of radix
 
-// What `count_lists` relies on, for each of its three paths.
+// What `compute_lists_count` relies on, for each of its three paths.
 proof fn geometric_series(radix: Int, min_size: Int, max_size: Int) {
   require radix > 0, max_size >= -1
 
