@@ -271,7 +271,7 @@ tested, such as a `Mismatch`'s path and problem, or which `BadShape` it is.
 
 Two things are proved only against a formula, and it's tested that the formula says what this page
 does. The tests use a plain model (model.tests) on generated shapes.
-- **The order of the numbers** (packing.stet, ranges.stet and selections.stet). The model lists
+- **The order of the numbers** (packing.stet, ranges.stet, choices.stet and selections.stet). The model lists
   every value of a small shape, and counts them for a large one. That `labels` numbers its names as
   they're listed is proved outright.
 - **The size as bit fields** (bit_fields.stet). The model works out how many bits each value would fill,

@@ -18,20 +18,8 @@ pub fn Shape.pack(self, value: Value) -> Number fails Mismatch {
     (:optional(_), :absent) => Number(0)
     (:optional(inner), :present(held)) => inner.pack(held).plus(Number(1))
     (:record(fields), :record(values)) => pack_fields(fields, values)
-    (:choice(choice), :label(name)) => {
-      at = choice.position(name)
-      if choice.cases[at].payload is not none {
-        fail Mismatch { path: name, problem: :wrong_kind("a case with a value") }
-      }
-
-      choice.starts[at]
-    }
-    (:choice(choice), :case(name, held)) => {
-      at = choice.position(name)
-      payload = choice.cases[at].payload
-        else fail Mismatch { path: name, problem: :wrong_kind("a label") }
-      choice.starts[at].plus(payload.pack(held) catch e { fail e.inside(name) })
-    }
+    (:choice(choice), :label(name)) => choice.pack_label(name)
+    (:choice(choice), :case(name, held)) => choice.pack_case(name, held)
     (:list(item, min_size, max_size), :list(values)) => {
       check_size(values.size, min_size, max_size)
       pack_items(item, min_size, values)
@@ -73,10 +61,6 @@ fn pack_items(item: Shape, min_size: Size, values: [Value]) -> Number fails Mism
   digits.number()
 }
 
-fn Choice.position(self, name: Str) -> Size fails Mismatch {
-  @positions.get(name) else fail Mismatch { problem: :unknown_case(name) }
-}
-
 fn check_size(size: Size, min_size: Size, max_size: Size) fails Mismatch {
   if size < min_size or size > max_size {
     fail Mismatch { problem: :wrong_size(size, min_size, max_size) }
@@ -91,15 +75,7 @@ pub spec fn Shape.number_of(self, value: Value) -> Int {
     (:flag, :flag(true)) => 1
     (:optional(inner), :present(held)) => 1 + inner.number_of(held)
     (:record(fields), :record(values)) => fields_number(fields, values)
-    (:choice(choice), :label(name)) => {
-      at = choice.positions.get(name) else return 0
-      choice.starts[at].value()
-    }
-    (:choice(choice), :case(name, held)) => {
-      at = choice.positions.get(name) else return 0
-      payload = choice.cases[at].payload else return 0
-      choice.starts[at].value() + payload.number_of(held)
-    }
+    (:choice(choice), _) => choice.number_of(value)
     (:list(item, min_size, _), :list(values)) => items_number(item, min_size, values)
     (:selection(selection), :list(values)) => selection.number_of(values)
     else => 0

@@ -47,15 +47,7 @@ fn Shape.skip_optionals(self, on_skip: fn()) -> Frozen<Kind> {
   kind
 }
 
-fn Choice.parts(self) -> List<Part> {
-  claim identical(result, payloads(@cases))
-
-  @with_payloads.map(at => {
-    Part { name: @cases[at].name, shape: @cases[at].payload else panic("the case holds a value") }
-  })
-}
-
-// The claims above are written in terms of these definitions.
+// The claims above are written in terms of this definition.
 
 // The parts at level 1.
 spec fn parts_of(kind: Kind) -> [Part] {
@@ -67,23 +59,5 @@ spec fn parts_of(kind: Kind) -> [Part] {
     :record(fields) => fields.map(field => Part { name: field.name, shape: field.shape })
     :choice(choice) => payloads(choice.cases)
     :list(item, _, _) | :selection(Selection { item, .. }) => [Part { name: "[]", shape: item }]
-  }
-}
-
-spec fn payloads(cases: [Case]) -> [Part] {
-  claim result.size <= cases.size
-
-  last = cases.last() else return []
-  others = payloads(cases[..cases.size - 1])
-  shape = last.payload else return others
-  others + [Part { name: last.name, shape }]
-}
-
-// Whether `positions` picks out the cases that hold a value, in their order.
-spec fn are_payloads(cases: [Case], positions: [Size]) -> Bool {
-  positions.size == payloads(cases).size and every i, at in positions {
-    at < cases.size
-      and cases[at].payload is some(shape)
-      and identical(payloads(cases)[i], Part { name: cases[at].name, shape })
   }
 }

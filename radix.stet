@@ -3,7 +3,7 @@
 
 pub module
 
-part shapes, values, counting, bit_fields, ranges, selections
+part shapes, values, counting, bit_fields, ranges, choices, selections
 part packing, unpacking, ordering, storage, places, members
 part report, parts, levels, printing
 part proofs/counting, proofs/numbering, proofs/reading, proofs/replacing, proofs/bit_fields

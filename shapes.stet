@@ -26,20 +26,6 @@ pub data Field { name: Text, shape: Shape }
 // One alternative of a choice. A case with no payload is a label.
 pub data Case { name: Text, payload: Shape? }
 
-// Each case has a run of numbers, which begins at its entry in `starts`. `with_payloads` has the
-// positions of the cases that hold a value, so that a report never has to pass over the labels.
-type Choice {
-  cases: List<Case>,
-  starts: List<Number>,
-  positions: Map<Text, Size>,
-  with_payloads: List<Size>,
-}
-  claim @starts.size == @cases.size
-  claim every at, start in @starts { start.value() == cases_count(@cases[..at]) }
-  claim every at, case in @cases { @positions.get(case.name) == at }
-  claim every name, at in @positions { at < @cases.size and @cases[at].name == name }
-  claim are_payloads(@cases, @with_payloads)
-
 // Why a description was refused. A shape needs at least one value, a name has to pick out just one
 // field or case, an integer can be in only one range, and a set or an arrangement needs enough
 // items to fill it.
@@ -213,22 +199,7 @@ pub fn choice(take cases: List<Case>) -> Shape fails BadShape {
     result.kind is :choice(own) and identical(own.cases, old cases)
   }
 
-  if cases.is_empty() { fail :no_cases }
-  var starts = List<Number>(), positions = Map<Text, Size>(), count = Number(0)
-  for at, case in cases {
-    invariant every name, i in positions { i < at and cases[i].name == name }
-    invariant every i in 0..at { positions.get(cases[i].name) == i }
-
-    if positions.has(case.name) { fail :repeated_name(case.name) }
-    positions[case.name] = at
-    starts.push(count)
-    count = count.plus(case.payload?.count else Number(1))
-  }
-
-  with_payloads = find_payloads(cases)
-  own = Choice { cases, starts, positions, with_payloads }
-  exact_bit_field_bits = compute_choice_bit_field_bits(own)
-  Shape { kind: Frozen.of(:choice(own)), count, exact_bit_field_bits }
+  choice_shape(cases)
 }
 
 // One of several names.
@@ -320,26 +291,7 @@ pub fn Shape.bits(self) -> Size {
   @count.bits_to_count()
 }
 
-fn find_payloads(cases: [Case]) -> List<Size> {
-  claim are_payloads(cases, result)
-
-  var found = List<Size>()
-  for at, case in cases {
-    if case.payload is not none { found.push(at) }
-  }
-
-  found
-}
-
-// The claims above are written in terms of these definitions, which are never compiled.
-
-spec fn case_count(case: Case) -> Int {
-  claim result > 0
-
-  if case.payload is some(payload) { payload.count.value() } else { 1 }
-}
-
-spec fn cases_count(cases: [Case]) -> Int { cases.sum(case => case_count(case)) }
+// The claims above are written in terms of this definition, which is never compiled.
 
 spec fn are_distinct<Name: Exact + Equal>(names: [Name]) -> Bool {
   every j in 0..names.size {

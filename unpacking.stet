@@ -38,12 +38,7 @@ fn Shape.value_at(self, number: Number) -> Value {
       if number.is_zero() { :absent } else { :present(inner.value_at(number.minus(Number(1)))) }
     }
     :record(fields) => :record(unpack_fields(fields, number))
-    :choice(choice) => {
-      at = choice.starts.partition_point(start => not number.is_below(start)) - 1
-      case = choice.cases[at]
-      payload = case.payload else return :label(case.name)
-      :case(case.name, payload.value_at(number.minus(choice.starts[at])))
-    }
+    :choice(choice) => choice.unpack(number)
     :list(item, min_size, max_size) => :list(unpack_items(item, min_size, max_size, number))
     :selection(selection) => :list(selection.unpack(number))
   }

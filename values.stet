@@ -95,11 +95,7 @@ pub spec fn Shape.fits(self, value: Value) -> Bool {
     (:optional(_), :absent) => true
     (:optional(inner), :present(held)) => inner.fits(held)
     (:record(fields), :record(values)) => fields_fit(fields, values)
-    (:choice(choice), :label(name)) =>
-      choice.positions.get(name) is some(at) and choice.cases[at].payload is none
-    (:choice(choice), :case(name, held)) => choice.positions.get(name) is some(at)
-      and choice.cases[at].payload is some(payload)
-      and payload.fits(held)
+    (:choice(choice), _) => choice.fits(value)
     (:list(item, min_size, max_size), :list(values)) =>
       min_size <= values.size <= max_size and items_fit(item, values)
     (:selection(selection), :list(values)) => selection.fits(values)
@@ -113,12 +109,4 @@ spec fn fields_fit(fields: [Field], values: [Value]) -> Bool {
 
 spec fn items_fit(item: Shape, values: [Value]) -> Bool {
   every value in values { item.fits(value) }
-}
-
-spec fn case_fits(case: Case, value: Value) -> Bool {
-  match value {
-    :label(name) => name == case.name and case.payload is none
-    :case(name, held) => name == case.name and case.payload is some(payload) and payload.fits(held)
-    else => false
-  }
 }
