@@ -108,11 +108,13 @@ fn Shape.push_parts(self, path: Str, levels: Size, edit pending: List<PendingPar
   claim pending_rows(pending) == pending_rows(old pending) + row_count(parts_of(@kind), levels)
 
   if levels == 0 { return }
-  parts = @parts()
-  for at, part in reverse parts {
-    invariant pending_rows(pending) == pending_rows(old pending) + row_count(parts[at..], levels)
+  var parts = @parts()
+  while parts.pop() is some(part) {
+    invariant pending_rows(pending) + row_count(parts, levels)
+      == pending_rows(old pending) + row_count(parts_of(@kind), levels)
+    decreases parts.size
 
     part_path = join_paths(path, part.name)
-    pending.push(PendingPart { path: part_path, shape: part.shape, levels_below: levels - 1 })
+    pending.push(PendingPart { path: part_path, shape: take part.shape, levels_below: levels - 1 })
   }
 }
