@@ -3,14 +3,9 @@
 import big { Nat }
 import radix { Number, Shape, Value, arrangement, range, set }
 import random
-
-data WrongAnswer { shape: Text, call: Text }
+import ./checks { check, check_time }
 
 data Sample { name: Text, shape: Shape, bits: Size, time_limit: Duration }
-
-fn Sample.check(self, call: Str, is_right: Bool) {
-  if not is_right { fail WrongAnswer { shape: @name, call } }
-}
 
 // The first, the last and one in between, and two that are far lower and so have long gaps.
 fn Sample.numbers(self) -> List<Nat> {
@@ -22,10 +17,12 @@ fn Sample.numbers(self) -> List<Nat> {
 }
 
 fn Sample.check_round_trip(self, number: Number) -> Value {
-  start = Clock.monotonic()
-  value = @shape.unpack(number)
-  @check("pack", @shape.pack(value) == number)
-  @check("speed", Clock.monotonic() - start < @time_limit)
+  var value = Value.absent
+  check_time(@name, @time_limit, () => {
+    value = @shape.unpack(number)
+    check("{@name}: pack", @shape.pack(value) == number)
+  })
+
   value
 }
 
@@ -33,13 +30,13 @@ fn Sample.check_round_trip(self, number: Number) -> Value {
 fn Sample.check_last_item(self, number: Number, items: [Value]) {
   last = items.last() else return
   place = @shape.place()
-  @check("has", place.has(number, last))
+  check("{@name}: has", place.has(number, last))
   shorter = place.remove(number, last) catch radix.Mismatch { problem: :wrong_size(_, _, _), .. } {
     return
   }
 
-  @check("remove", shorter == @shape.pack(:list(copy items[..items.size - 1])))
-  @check("add", place.add(shorter, last) == number)
+  check("{@name}: remove", shorter == @shape.pack(:list(copy items[..items.size - 1])))
+  check("{@name}: add", place.add(shorter, last) == number)
 }
 
 fn main() {
@@ -79,11 +76,11 @@ fn main() {
   ]
 
   for sample in samples {
-    sample.check("bits", sample.shape.report().bits == sample.bits)
+    check("{sample.name}: bits", sample.shape.report().bits == sample.bits)
     for nat in sample.numbers() {
       number = Number.from_nat(nat)
       value = sample.check_round_trip(number)
-      sample.check("put_in_order", sample.shape.put_in_order(value) == value)
+      check("{sample.name}: put_in_order", sample.shape.put_in_order(value) == value)
       :list(items) = value else panic("a selection's value is a list")
       sample.check_last_item(number, items)
     }

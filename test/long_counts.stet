@@ -1,6 +1,6 @@
 // Times printing reports whose counts have millions of digits.
 import radix { Report, Shape, case, choice, field, list, range, record }
-import ./costs { check, check_time, time_of }
+import ./checks { check, check_time, time_of }
 
 // The "values" column, from the first row to the total.
 fn printed_counts(text: Str) -> List<Text> {

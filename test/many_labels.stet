@@ -1,6 +1,6 @@
 // Times reports on shapes that have very many labels, none of which has a row.
 import radix { Case, Shape, case, choice, field, label, record }
-import ./costs { check, check_time, time_of }
+import ./checks { check, check_time, time_of }
 
 fn labels(size: Size) -> List<Case> { List.filled_by(size, at => label("l{at}")) }
 

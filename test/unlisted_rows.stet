@@ -1,7 +1,7 @@
 // Makes a report whose left-out rows have large counts, and checks the program's peak memory. That
 // peak never falls, so this is a script of its own.
 import radix { case, choice }
-import ./costs { check, check_peak_memory }
+import ./checks { check, check_peak_memory }
 
 fn main() {
   body = radix.list(radix.range(0, 255), 0, 262_144)

@@ -1,6 +1,6 @@
 // Times sets that leave a long stretch of their range unused, above their items or between them.
 import radix { Shape, Value }
-import ./costs { check, check_time }
+import ./checks { check, check_time }
 
 fn ids(first: Int, last: Int) -> List<Value> {
   List.filled_by(last - first + 1, at => Value.int(first + at))

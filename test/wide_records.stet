@@ -1,6 +1,6 @@
 // Times finding the place of every field in wide records.
 import radix { Shape, Value, field, range, record }
-import ./costs { check, check_limit, check_time, time_of }
+import ./checks { check, check_limit, check_time, time_of }
 
 fn record_of(size: Size, shape: Shape) -> Shape {
   record(List.filled_by(size, at => field("f{at + 1}", shape)))

@@ -1,4 +1,4 @@
-// What the scripts that measure time and memory share. They count the processor's time and not the
+// How the scripts check answers, time and memory. They count the processor's time and not the
 // clock's, since scripts run side by side.
 import unix { Process }
 
@@ -29,7 +29,7 @@ pub fn check_peak_memory(limit: Int) {
   if peak_bytes >= limit { fail TooMuchMemory { peak_bytes, limit } }
 }
 
-fn time_used() -> Duration {
+pub fn time_used() -> Duration {
   :ok(user, system, _) = Process.resource_usage() else panic("a process can read its own usage")
   1us * (user + system)
 }

@@ -3,14 +3,9 @@
 import big { Nat }
 import radix { Number, Value }
 import random
+import ./checks { check }
 
 const size = 1_000_000
-
-data WrongAnswer { call: Text }
-
-fn check(call: Str, is_right: Bool) {
-  if not is_right { fail WrongAnswer { call } }
-}
 
 // The first item is the lowest digit.
 fn number_of(digits: [Int]) -> Number {
