@@ -1,8 +1,5 @@
 import big { Nat }
-
-type Limbs = List<u64> where it.size <= 3
-
-fn numbers(words: [u64]) -> List<Number> { words.map(word => Number(word)) }
+import ./helpers { Limbs, numbers }
 
 test "arrangements are counted" {
   expect count(Number(5), 0) == Number(1)

@@ -1,6 +1,5 @@
 import big { Nat }
-
-type Limbs = List<u64> where it.size <= 3
+import ./helpers { Limbs }
 
 test "counts agree with Pascal's triangle" {
   var row = [Number(1)] + List.filled(90, Number(0))

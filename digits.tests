@@ -1,6 +1,5 @@
 import big { Nat }
-
-type Limbs = List<u64> where it.size <= 4
+import ./helpers { Limbs }
 
 type Step =
   | push(Limbs, Limbs)

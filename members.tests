@@ -1,7 +1,6 @@
 import random
+import ./helpers { ints }
 import ./model { Plan }
-
-fn ints(numbers: [Int]) -> Value { :list(numbers.map(n => Value.int(n))) }
 
 fn game() -> Shape {
   record([

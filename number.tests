@@ -1,5 +1,4 @@
-// Up to three limbs, so that each operation meets both forms and crosses between them.
-type Limbs = List<u64> where it.size <= 3
+import ./helpers { Limbs }
 
 test "arithmetic agrees with big.Nat's" (x: Limbs, y: Limbs, exponent: u8) {
   (a, b) = (Nat.from_limbs(x), Nat.from_limbs(y))

@@ -1,7 +1,6 @@
 import random
+import ./helpers { ints }
 import ./model
-
-fn ints(numbers: [Int]) -> Value { :list(numbers.map(n => Value.int(n))) }
 
 test "a ticket is put in order, unless it has a repeat" {
   ticket = set(range(1, 49), 6, 6)

@@ -1,20 +1,21 @@
 import random
+import ./helpers { ints, refusal }
 import ./model
 
-fn ints(numbers: [Int]) -> List<Value> { numbers.map(n => Value.int(n)) }
+fn int_fields(fields: [Int]) -> Value { :record(fields.map(n => Value.int(n))) }
 
 test "the first field is the lowest digit" {
   shape = record([field("a", range(1, 5)), field("b", range(0, 9)), field("c", range(-1, 1))])
-  expect shape.pack(:record(ints([1, 0, -1]))) == Number(0)
-  expect shape.pack(:record(ints([3, 7, 0]))) == Number(2 + 5 * 7 + 50 * 1)
-  expect shape.pack(:record(ints([5, 9, 1]))) == Number(149)
+  expect shape.pack(int_fields([1, 0, -1])) == Number(0)
+  expect shape.pack(int_fields([3, 7, 0])) == Number(2 + 5 * 7 + 50 * 1)
+  expect shape.pack(int_fields([5, 9, 1])) == Number(149)
 }
 
 test "shorter lists come first" {
   shape = list(range(0, 9), 1, 3)
-  expect shape.pack(:list(ints([9]))) == Number(9)
-  expect shape.pack(:list(ints([0, 0]))) == Number(10)
-  expect shape.pack(:list(ints([1, 2, 3]))) == Number(110 + 321)
+  expect shape.pack(ints([9])) == Number(9)
+  expect shape.pack(ints([0, 0])) == Number(10)
+  expect shape.pack(ints([1, 2, 3])) == Number(110 + 321)
 }
 
 test "labels and cases are numbered as they're listed, and not by name" {
@@ -58,11 +59,6 @@ test "a value of one shape is packed by another only if that has it too" (seed: 
   }
 }
 
-fn refusal(shape: Shape, value: Value) -> Text? {
-  _ = shape.pack(value) catch e { return "{e}" }
-  none
-}
-
 test "a mismatch says where it is and what's wrong" {
   item = choice([label("key"), case("coins", range(1, 99))])
   shape = record([field("bag", list(optional(item), 1, 2))])
@@ -88,9 +84,8 @@ test "a mismatch says where it is and what's wrong" {
 test "if several parts don't fit, a mismatch names the last" {
   digit = range(0, 9)
   shape = record(["a", "b", "c"].map(name => field(name, digit)))
-  expect refusal(shape, :record(ints([10, 11, 0]))) == "b: expected 0 to 9, but found 11"
-  expect refusal(list(digit, 0, 3), :list(ints([10, 11, 0])))
-    == "[1]: expected 0 to 9, but found 11"
+  expect refusal(shape, int_fields([10, 11, 0])) == "b: expected 0 to 9, but found 11"
+  expect refusal(list(digit, 0, 3), ints([10, 11, 0])) == "[1]: expected 0 to 9, but found 11"
 }
 
 test "a mismatch says which kind of value was expected" {

@@ -1,6 +1,7 @@
 import random
 import sim
 import ./model
+import ./test/fixtures { fields_of }
 
 fn hero() -> Shape {
   item = choice([label("key"), case("coins", range(1, 99))])
@@ -175,8 +176,7 @@ test "an item that has just one value is read and replaced, if the list is long 
 }
 
 test "the fields at the end of a run of alike ones, and after it, are replaced" {
-  alike = List.filled_by(17, at => field("f{at + 1}", range(1, 3)))
-  shape = record(alike + [field("f18", range(1, 4)), field("f19", flag())])
+  shape = record(fields_of(17, range(1, 3)) + [field("f18", range(1, 4)), field("f19", flag())])
   expect shape.count == Number(1_033_121_304)
   expect shape.bits() == 30 and shape.bit_field_bits() == 37
   expect shape.field("f17").replace(Number(0), :int(2)) == Number(43_046_721)

@@ -1,11 +1,10 @@
 import random
+import ./helpers { ints }
 import ./model
 
 fn status() -> Shape { ranges([(200, 206), (300, 308), (400, 417), (500, 505)]) }
 
 fn scattered() -> Shape { ranges([(1, 5), (99, 99), (-3, -1)]) }
-
-fn ints(numbers: [Int]) -> Value { :list(numbers.map(n => Value.int(n))) }
 
 fn expect_number(shape: Shape, n: Int, number: u64) {
   expect shape.pack(:int(n)) == Number(number)

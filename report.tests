@@ -1,6 +1,7 @@
 import random
 import sim
 import ./model { Plan, Turn }
+import ./test/fixtures { choice_of, fields_of, printed_counts, record_of }
 
 test "three fields of five values" {
   five = range(1, 5)
@@ -119,16 +120,6 @@ fn extent(report: Report) -> (Int, Int, Bool) {
 }
 
 fn last_line(report: Report) -> Text { "{report}".cut_last('\n').1 else panic("it has a table") }
-
-fn record_of(size: Size, shape: Shape) -> Shape { record(fields_of(size, shape)) }
-
-fn fields_of(size: Size, shape: Shape) -> List<Field> {
-  List.filled_by(size, at => field("{at}", shape))
-}
-
-fn choice_of(size: Size, shape: Shape) -> Shape {
-  choice(List.filled_by(size, at => case("{at}", shape)))
-}
 
 test "a route of up to twelve moves has a report of its outer six levels" {
   report = route(12).report()
@@ -279,20 +270,11 @@ test "a long count is cut and not rounded, and a large size is printed in full" 
     """
 }
 
-// The "values" column, from the first row to the total.
-fn printed_counts(report: Report) -> List<Text> {
-  rows = "{report}".lines().filter(line => line.contains("  ")).map(line => copy line)
-  rows[1..].map(row => {
-    cells = row.words().list()
-    cells[cells.size - 3]
-  })
-}
-
 test "a count just below a power of ten isn't rounded up to it" {
   nines = choice_of(9, list(range(0, 9), 0, 999))
   expect nines.count == Number(10).pow(1000).minus(Number(1))
-  expect printed_counts(nines.report()).last() == "9.99e999"
-  expect printed_counts(optional(nines).report()).last() == "1.00e1000"
+  expect printed_counts("{nines.report()}").last() == "9.99e999"
+  expect printed_counts("{optional(nines).report()}").last() == "1.00e1000"
 }
 
 // Three digits and then zeros, or a number near that, where an estimate would go wrong. It's off by
@@ -314,7 +296,8 @@ test "long counts print their true first digits, in any order of sizes" (seed: u
     "{digits[..1]}.{digits[1..3]}e{digits.size - 1}"
   })
 
-  expect printed_counts(Report { ..small, parts: copy rows[..7], whole: rows[7] }) == expected
+  report = Report { ..small, parts: copy rows[..7], whole: rows[7] }
+  expect printed_counts("{report}") == expected
 }
 
 test "packing never loses to bit fields, and the fields' bits add up" (seed: u64) {

@@ -1,9 +1,4 @@
-fn ints(numbers: [Int]) -> Value { :list(numbers.map(n => Value.int(n))) }
-
-fn refusal(shape: Shape, value: Value) -> Text? {
-  _ = shape.pack(value) catch e { return "{e}" }
-  none
-}
+import ./helpers { ints, refusal }
 
 fn expect_values(shape: Shape, lists: [List<Int>]) {
   expect shape.count == Number(u64(lists.size))

@@ -1,10 +1,7 @@
 import big { Nat }
 import random
 import sim
-
-type Limbs = List<u64> where it.size <= 3
-
-fn numbers(words: [u64]) -> List<Number> { words.map(word => Number(word)) }
+import ./helpers { Limbs, numbers }
 
 test "the sets of 3 from 20 are in the order of their lists, with no gaps" {
   var position = u64(0)

@@ -1,15 +1,7 @@
 // Times printing reports whose counts have millions of digits.
 import radix { Report, Shape, case, choice, field, list, range, record }
 import ./checks { check, check_time, time_of }
-
-// The "values" column, from the first row to the total.
-fn printed_counts(text: Str) -> List<Text> {
-  rows = text.lines().filter(line => line.contains("  "))
-  rows[1..].map(row => {
-    cells = row.words().list()
-    cells[cells.size - 3]
-  })
-}
+import ./fixtures { choice_of, printed_counts }
 
 fn check_messages() {
   body = list(range(0, 255), 0, 1_000_000)
@@ -54,10 +46,7 @@ fn check_any_counts() {
 }
 
 // A shape with 10^size - 1 values.
-fn nines(size: Size) -> Shape {
-  digits = list(range(0, 9), 0, size - 1)
-  choice(List.filled_by(9, at => case("{at}", digits)))
-}
+fn nines(size: Size) -> Shape { choice_of(9, list(range(0, 9), 0, size - 1)) }
 
 fn main() {
   check_any_counts()

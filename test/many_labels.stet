@@ -1,12 +1,9 @@
 // Times reports on shapes that have very many labels, none of which has a row.
-import radix { Case, Shape, case, choice, field, label, record }
+import radix { Case, Shape, case, choice, label }
 import ./checks { check, check_time, time_of }
+import ./fixtures { record_of }
 
 fn labels(size: Size) -> List<Case> { List.filled_by(size, at => label("l{at}")) }
-
-fn record_of(size: Size, shape: Shape) -> Shape {
-  record(List.filled_by(size, at => field("f{at}", shape)))
-}
 
 // The labels come before, between or after up to two cases that hold values.
 fn choices(label_count: Size) -> List<Shape> {

@@ -1,10 +1,7 @@
 // Times finding the place of every field in wide records.
 import radix { Shape, Value, field, range, record }
 import ./checks { check, check_limit, check_time, time_of }
-
-fn record_of(size: Size, shape: Shape) -> Shape {
-  record(List.filled_by(size, at => field("f{at + 1}", shape)))
-}
+import ./fixtures { record_of }
 
 // The two take turns, so that a busy spell on the machine slows both.
 fn check_against_list(name: Str, shape: Shape, size: Size) {
