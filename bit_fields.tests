@@ -1,4 +1,5 @@
 import random
+import ./drawing
 import ./model
 
 test "as bit fields, a nested part is rounded up field by field" {
@@ -19,13 +20,13 @@ test "a tag or a length gains a bit only past a power of two" {
 
 test "the size as bit fields is the most that any value of a small shape fills" (seed: u64) {
   var rng = random.new(seed)
-  plan = model.small_plan(edit rng)
+  plan = drawing.small_plan(edit rng)
   sizes = model.all_values(plan).map(value => model.written_bits(plan, value))
   expect sizes.max() == model.build(plan).bit_field_bits()
 }
 
 test "a large shape's size as bit fields is what its longest value fills" (seed: u64) {
   var rng = random.new(seed)
-  plan = model.large_plan(edit rng)
+  plan = drawing.large_plan(edit rng)
   expect model.build(plan).bit_field_bits() == model.written_bits(plan, model.longest_value(plan))
 }

@@ -1,4 +1,5 @@
 import random
+import ./drawing
 import ./helpers { ints }
 import ./model { Plan }
 
@@ -90,14 +91,9 @@ test "an item that holds an unsorted set is refused, with the path from the item
 
 test "a run of additions and removals agrees with the model" (seed: u64, is_large: Bool) {
   var rng = random.new(seed)
-  drawn = List.filled_by(3, _ => if is_large {
-    model.large_plan(edit rng)
-  } else {
-    model.small_plan(edit rng)
-  })
-
+  drawn = List.filled_by(3, _ => drawing.any_plan(edit rng, is_large))
   item_plan = drawn[0]
-  selection = model.draw_selection(edit rng, item_plan, 6)
+  selection = drawing.draw_selection(edit rng, item_plan, 6)
   (:set(_, min_size, max_size) | :arrangement(_, min_size, max_size)) =
     selection else panic("it's a selection")
   plan = Plan.record([drawn[1], :list(:optional(selection), 1, 3), drawn[2]])
@@ -105,9 +101,9 @@ test "a run of additions and removals agrees with the model" (seed: u64, is_larg
   shape = model.build(plan)
   place = model.find_place(shape, path)
 
-  var value = model.draw_value(edit rng, plan), number = shape.pack(value)
+  var value = drawing.draw_value(edit rng, plan), number = shape.pack(value)
   for _ in 0..12 {
-    stranger = model.draw_value(edit rng, item_plan)
+    stranger = drawing.draw_value(edit rng, item_plan)
     part = model.part_of(value, path) else {
       expect Call.all[rng.below(3)].make(place, number, stranger) fails Missing {}
       return

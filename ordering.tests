@@ -1,4 +1,5 @@
 import random
+import ./drawing
 import ./helpers { ints }
 import ./model
 
@@ -59,19 +60,19 @@ test "a rising set is put in order too, if its item's ranges don't rise" {
 
 test "putting in order undoes a shuffle of every set" (seed: u64, is_large: Bool) {
   var rng = random.new(seed)
-  plan = if is_large { model.large_plan(edit rng) } else { model.small_plan(edit rng) }
+  plan = drawing.any_plan(edit rng, is_large)
   shape = model.build(plan)
   for _ in 0..4 {
-    value = model.draw_value(edit rng, plan)
+    value = drawing.draw_value(edit rng, plan)
     expect shape.put_in_order(value) == value
-    expect shape.put_in_order(model.shuffle_sets(edit rng, plan, value)) == value
+    expect shape.put_in_order(drawing.shuffle_sets(edit rng, plan, value)) == value
   }
 }
 
 test "a bad part is refused just as packing refuses it" (seed: u64) {
   var rng = random.new(seed)
-  plan = model.large_plan(edit rng)
-  (shape, value) = (model.build(plan), model.draw_value(edit rng, plan))
+  plan = drawing.large_plan(edit rng)
+  (shape, value) = (model.build(plan), drawing.draw_value(edit rng, plan))
   strangers: List<Value> = [
     :label("n0"),
     :case("n0", :absent),
@@ -80,7 +81,7 @@ test "a bad part is refused just as packing refuses it" (seed: u64) {
     :record([]),
   ]
   for stranger in strangers {
-    (path, part_plan) = model.draw_path(edit rng, plan)
+    (path, part_plan) = drawing.draw_path(edit rng, plan)
     if model.part_of(value, path) is none { continue }
     spoiled = model.with_part(value, path, stranger)
     _ = shape.pack(spoiled) catch e {

@@ -1,4 +1,5 @@
 import random
+import ./drawing
 import ./helpers { ints, refusal }
 import ./model
 
@@ -32,7 +33,7 @@ test "labels and cases are numbered as they're listed, and not by name" {
 
 test "every value of a small shape is numbered in order, with no gaps" (seed: u64) {
   var rng = random.new(seed)
-  plan = model.small_plan(edit rng)
+  plan = drawing.small_plan(edit rng)
   (shape, values) = (model.build(plan), model.all_values(plan))
   expect shape.count == Number(u64(values.size))
   for at, value in values { expect shape.pack(value) == Number(u64(at)) }
@@ -40,11 +41,11 @@ test "every value of a small shape is numbered in order, with no gaps" (seed: u6
 
 test "a large shape's numbers agree with the model's" (seed: u64) {
   var rng = random.new(seed)
-  plan = model.large_plan(edit rng)
+  plan = drawing.large_plan(edit rng)
   shape = model.build(plan)
   expect shape.count.to_nat() == model.count(plan)
   for _ in 0..5 {
-    value = model.draw_value(edit rng, plan)
+    value = drawing.draw_value(edit rng, plan)
     number = shape.pack(value)
     expect number.to_nat() == model.position(plan, value)
   }
@@ -52,9 +53,9 @@ test "a large shape's numbers agree with the model's" (seed: u64) {
 
 test "a value of one shape is packed by another only if that has it too" (seed: u64) {
   var rng = random.new(seed)
-  plan = model.small_plan(edit rng)
+  plan = drawing.small_plan(edit rng)
   (shape, values) = (model.build(plan), model.all_values(plan))
-  for value in model.all_values(model.small_plan(edit rng)) {
+  for value in model.all_values(drawing.small_plan(edit rng)) {
     expect (refusal(shape, value) is none) == values.has(value)
   }
 }
@@ -96,10 +97,10 @@ test "a mismatch says which kind of value was expected" {
 
 test "one bad part, at any depth, is refused with the path to it" (seed: u64) {
   var rng = random.new(seed)
-  plan = model.large_plan(edit rng)
-  (shape, value) = (model.build(plan), model.draw_value(edit rng, plan))
+  plan = drawing.large_plan(edit rng)
+  (shape, value) = (model.build(plan), drawing.draw_value(edit rng, plan))
   for _ in 0..8 {
-    (path, part_plan) = model.draw_path(edit rng, plan)
+    (path, part_plan) = drawing.draw_path(edit rng, plan)
     if model.part_of(value, path) is none { continue }
 
     // No plan has a case with this name.

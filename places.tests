@@ -1,5 +1,6 @@
 import random
 import sim
+import ./drawing
 import ./model
 import ./test/fixtures { fields_of }
 
@@ -53,8 +54,8 @@ test "a field is found by its exact name, whatever that is" {
 
 test "get agrees with the model on every value of a small shape" (seed: u64) {
   var rng = random.new(seed)
-  plan = model.small_plan(edit rng)
-  (path, _) = model.draw_path(edit rng, plan)
+  plan = drawing.small_plan(edit rng)
+  (path, _) = drawing.draw_path(edit rng, plan)
   place = model.find_place(model.build(plan), path)
   for at, value in model.all_values(plan) {
     expect place.get(Number(u64(at))) == model.part_of(value, path)
@@ -63,11 +64,11 @@ test "get agrees with the model on every value of a small shape" (seed: u64) {
 
 test "get agrees with the model across words" (seed: u64) {
   var rng = random.new(seed)
-  plan = model.large_plan(edit rng)
-  (shape, value) = (model.build(plan), model.draw_value(edit rng, plan))
+  plan = drawing.large_plan(edit rng)
+  (shape, value) = (model.build(plan), drawing.draw_value(edit rng, plan))
   number = shape.pack(value)
   for _ in 0..8 {
-    (path, _) = model.draw_path(edit rng, plan)
+    (path, _) = drawing.draw_path(edit rng, plan)
     expect model.find_place(shape, path).get(number) == model.part_of(value, path)
   }
 }
@@ -99,12 +100,12 @@ test "a missing part, a bad part or a bad number isn't replaced" {
 
 test "a run of replacements agrees with the model" (seed: u64, is_large: Bool) {
   var rng = random.new(seed)
-  plan = if is_large { model.large_plan(edit rng) } else { model.small_plan(edit rng) }
+  plan = drawing.any_plan(edit rng, is_large)
   shape = model.build(plan)
-  var value = model.draw_value(edit rng, plan), number = shape.pack(value)
+  var value = drawing.draw_value(edit rng, plan), number = shape.pack(value)
   for _ in 0..12 {
-    (path, part_plan) = model.draw_path(edit rng, plan)
-    (place, part) = (model.find_place(shape, path), model.draw_value(edit rng, part_plan))
+    (path, part_plan) = drawing.draw_path(edit rng, plan)
+    (place, part) = (model.find_place(shape, path), drawing.draw_value(edit rng, part_plan))
     if model.part_of(value, path) is none {
       expect place.replace(number, part) fails Missing {}
       continue
@@ -155,11 +156,12 @@ test "describing a wide record or finding a field costs a bounded number of coun
 test "a wide record with runs of alike fields has each at its own place" (seed: u64) {
   var rng = random.new(seed), plans = List<model.Plan>()
   for _ in 0..=rng.below(3) {
-    plans += List.filled(1 + rng.below(70), model.small_plan(edit rng))
+    plans += List.filled(1 + rng.below(70), drawing.small_plan(edit rng))
   }
 
   plan = model.Plan.record(plans)
-  (shape, value, at) = (model.build(plan), model.draw_value(edit rng, plan), rng.below(plans.size))
+  (shape, value, at) =
+    (model.build(plan), drawing.draw_value(edit rng, plan), rng.below(plans.size))
   expect shape.count.to_nat() == model.count(plan)
   expect shape.field(model.name_of(at)).get(shape.pack(value)) == model.part_of(value, [:field(at)])
 }

@@ -1,5 +1,6 @@
 import random
 import sim
+import ./drawing
 import ./model { Plan, Turn }
 import ./test/fixtures { choice_of, fields_of, printed_counts, record_of }
 
@@ -72,7 +73,7 @@ fn expect_row(row: ReportRow, path: [Turn], plan: Plan) {
 
 test "each field, payload and item has one row, with its own figures" (seed: u64, is_large: Bool) {
   var rng = random.new(seed)
-  plan = if is_large { model.large_plan(edit rng) } else { model.small_plan(edit rng) }
+  plan = drawing.any_plan(edit rng, is_large)
   report = model.build(plan).report()
   expect_row(report.whole, [], plan)
 
@@ -85,7 +86,7 @@ test "each field, payload and item has one row, with its own figures" (seed: u64
 // Empty records pad level 1, so that a drawn level ends at the limit, or one row to either side.
 test "a report lists as many whole levels as fit in 10,000 rows" (seed: u64) {
   var rng = random.new(seed)
-  drawn = List.filled_by(2, _ => model.large_plan(edit rng))
+  drawn = List.filled_by(2, _ => drawing.large_plan(edit rng))
   level = 1 + rng.below(4)
   rows = model.parts_with_rows(:record(drawn)).count(((path, _)) => model.level_of(path) <= level)
   plan = Plan.record(drawn + List.filled(10_000 - rows + rng.below(3) - 1, Plan.record([])))
@@ -302,7 +303,7 @@ test "long counts print their true first digits, in any order of sizes" (seed: u
 
 test "packing never loses to bit fields, and the fields' bits add up" (seed: u64) {
   var rng = random.new(seed)
-  fields = List.filled_by(3, at => field("{at}", model.build(model.large_plan(edit rng))))
+  fields = List.filled_by(3, at => field("{at}", model.build(drawing.large_plan(edit rng))))
   report = record(fields).report()
   exact = report.whole.exact_bits
   expect report.bits <= report.whole.bit_field_bits

@@ -1,4 +1,5 @@
 import random
+import ./drawing
 import ./model
 
 test "words and bytes are written lowest first" {
@@ -22,16 +23,16 @@ test "a word or a byte is added only when a bit needs it" {
 
 test "a stored number reads back" (seed: u64) {
   var rng = random.new(seed)
-  plan = model.large_plan(edit rng)
+  plan = drawing.large_plan(edit rng)
   shape = model.build(plan)
-  number = shape.pack(model.draw_value(edit rng, plan))
+  number = shape.pack(drawing.draw_value(edit rng, plan))
   expect shape.from_words(shape.to_words(number)) == number
   expect shape.from_bytes(shape.to_bytes(number)) == number
 }
 
 test "bytes are padded with zeros, and hold what the words do" (seed: u64) {
   var rng = random.new(seed)
-  shape = model.build(model.large_plan(edit rng))
+  shape = model.build(drawing.large_plan(edit rng))
   last = shape.count.minus(Number(1))
   for number in [Number(0), Number.from_nat(last.to_nat().shr(rng.below(shape.bits() + 1))), last] {
     (words, bytes) = (shape.to_words(number), shape.to_bytes(number))

@@ -1,10 +1,11 @@
 import big { Nat }
 import random
+import ./drawing
 import ./model
 
 test "every number below a small count unpacks, and the count doesn't" (seed: u64) {
   var rng = random.new(seed)
-  plan = model.small_plan(edit rng)
+  plan = drawing.small_plan(edit rng)
   shape = model.build(plan)
   for at, value in model.all_values(plan) { expect shape.unpack(Number(u64(at))) == value }
   expect shape.unpack(shape.count) fails TooLarge {}
@@ -12,17 +13,17 @@ test "every number below a small count unpacks, and the count doesn't" (seed: u6
 
 test "unpacking undoes packing, across words" (seed: u64) {
   var rng = random.new(seed)
-  plan = model.large_plan(edit rng)
+  plan = drawing.large_plan(edit rng)
   shape = model.build(plan)
   for _ in 0..5 {
-    value = model.draw_value(edit rng, plan)
+    value = drawing.draw_value(edit rng, plan)
     expect shape.unpack(shape.pack(value)) == value
   }
 }
 
 test "packing undoes unpacking, across words" (seed: u64, limbs: List<u64>) {
   var rng = random.new(seed)
-  shape = model.build(model.large_plan(edit rng))
+  shape = model.build(drawing.large_plan(edit rng))
   (_, drawn) = Number.from_nat(Nat.from_limbs(limbs)).div_rem(shape.count)
   last = shape.count.minus(Number(1))
   for number in [drawn, last.minus(drawn), last] {
