@@ -69,6 +69,7 @@ test "putting in order undoes a shuffle of every set" (seed: u64, is_large: Bool
   }
 }
 
+// Sorting can't mend any of these strangers.
 test "a bad part is refused just as packing refuses it" (seed: u64) {
   var rng = random.new(seed)
   plan = drawing.large_plan(edit rng)
@@ -77,21 +78,34 @@ test "a bad part is refused just as packing refuses it" (seed: u64) {
     :label("n0"),
     :case("n0", :absent),
     :case("stranger", :absent),
-    ints([0, 9]),
+    ints([9, 9]),
     :record([]),
   ]
   for stranger in strangers {
-    (path, part_plan) = drawing.draw_path(edit rng, plan)
+    (path, _) = drawing.draw_path(edit rng, plan)
     if model.part_of(value, path) is none { continue }
     spoiled = model.with_part(value, path, stranger)
     _ = shape.pack(spoiled) catch e {
-      // Several ranges can number 9 before 0, and then this set is only unsorted.
-      if e.problem == :out_of_order and part_plan is :set(:ranges(_), _, _) {
-        expect shape.put_in_order(spoiled) == model.with_part(value, path, ints([9, 0]))
-        continue
-      }
-
       expect shape.put_in_order(spoiled) fails Mismatch { path: e.path, problem: e.problem }
+    }
+  }
+}
+
+// A drawn plan hardly ever has a set that numbers 9 before 0, so one is put beside it.
+test "a pair that packing refuses is sorted if that's all it needs, or else refused" (seed: u64) {
+  var rng = random.new(seed)
+  plan = model.Plan.record([drawing.large_plan(edit rng), :set(:ranges([(5, 9), (0, 4)]), 0, 2)])
+  (shape, value) = (model.build(plan), drawing.draw_value(edit rng, plan))
+  for _ in 0..4 {
+    (path, part_plan) = drawing.draw_path(edit rng, plan)
+    if model.part_of(value, path) is none { continue }
+    given = model.with_part(value, path, ints([0, 9]))
+    _ = shape.pack(given) catch e {
+      if e.problem == :out_of_order and part_plan is :set(:ranges(_), _, _) {
+        expect shape.put_in_order(given) == model.with_part(value, path, ints([9, 0]))
+      } else {
+        expect shape.put_in_order(given) fails Mismatch { path: e.path, problem: e.problem }
+      }
     }
   }
 }
