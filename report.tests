@@ -274,8 +274,8 @@ test "a long count is cut and not rounded, and a large size is printed in full" 
 test "a count just below a power of ten isn't rounded up to it" {
   nines = choice_of(9, list(range(0, 9), 0, 999))
   expect nines.count == Number(10).pow(1000).minus(Number(1))
-  expect printed_counts("{nines.report()}").last() == "9.99e999"
-  expect printed_counts("{optional(nines).report()}").last() == "1.00e1000"
+  expect printed_counts(nines.report()).last() == "9.99e999"
+  expect printed_counts(optional(nines).report()).last() == "1.00e1000"
 }
 
 // Three digits and then zeros, or a number near that, where an estimate would go wrong. It's off by
@@ -298,7 +298,7 @@ test "long counts print their true first digits, in any order of sizes" (seed: u
   })
 
   report = Report { ..small, parts: copy rows[..7], whole: rows[7] }
-  expect printed_counts("{report}") == expected
+  expect printed_counts(report) == expected
 }
 
 test "packing never loses to bit fields, and the fields' bits add up" (seed: u64) {

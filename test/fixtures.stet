@@ -1,5 +1,5 @@
 // What the scripts share with each other and with the tests. A script can't import a .tests file.
-import radix { Field, Shape, case, choice, field, record }
+import radix { Field, Report, Shape, case, choice, field, record }
 
 // They're named "f1", "f2" and so on.
 pub fn fields_of(size: Size, shape: Shape) -> List<Field> {
@@ -13,7 +13,8 @@ pub fn choice_of(size: Size, shape: Shape) -> Shape {
 }
 
 // A printed report's "values" column, from the first row to the total.
-pub fn printed_counts(text: Str) -> List<Text> {
+pub fn printed_counts(report: Report) -> List<Text> {
+  text = "{report}"
   rows = text.lines().filter(line => line.contains("  "))
   rows[1..].map(row => {
     cells = row.words().list()
