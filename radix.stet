@@ -7,7 +7,7 @@ part shapes, values, counting, bit_fields, ranges, choices, selections
 part packing, unpacking, ordering, storage, places, members
 part report, parts, levels, printing
 part proofs/counting, proofs/numbering, proofs/reading, proofs/replacing, proofs/bit_fields
-part proofs/levels, proofs/selecting, proofs/membership, proofs/ranging
+part proofs/levels, proofs/selecting, proofs/membership, proofs/ranging, proofs/storing
 
 import big { Nat }
 import unicode
