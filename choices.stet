@@ -24,6 +24,7 @@ fn choice_shape(take cases: List<Case>) -> Shape fails BadShape {
   if cases.is_empty() { fail :no_cases }
   var starts = List<Number>(), positions = Map<Text, Size>(), count = Number(0)
   for at, case in cases {
+    // `positions` has just the earlier cases' names, each with its position.
     invariant every name, i in positions { i < at and cases[i].name == name }
     invariant every i in 0..at { positions.get(cases[i].name) == i }
 

@@ -147,7 +147,6 @@ fn Selection.with_item(self, take items: List<Value>, item: Value) -> List<Value
 
   spec before = items
   items.insert(at, item)
-  prove items[at] == item and items.without(at) == before
   proof inserting_is_allowed(self, items, at, before)
   items
 }

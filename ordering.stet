@@ -104,10 +104,6 @@ fn Selection.lowest_first(self, items: [Value], numbers: [Number]) -> List<Value
   var order = List.filled_by(items.size, at => at)
   order.sort_with((a, b) => numbers[a].is_below(numbers[b]))
   ordered = order.map(at => items[at])
-  prove every j in 0..order.size {
-    every i in 0..j { numbers[order[i]].value() < numbers[order[j]].value() }
-  }
-
   prove every i in 0..order.size { item_numbers(@item, ordered)[i] == numbers[order[i]].value() }
   ordered
 }

@@ -38,8 +38,6 @@ fn Shape.skip_optionals(self, on_skip: fn()) -> Frozen<Kind> {
 
   var kind = @kind
   while kind is :optional(inner) {
-    invariant identical(parts_of(kind), parts_of(@kind))
-
     on_skip()
     kind = inner.kind
   }

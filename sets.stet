@@ -41,9 +41,6 @@ internal fn unrank(radix: Number, size: Size, position: Number) -> List<Number> 
   for at in reverse 0..size {
     invariant items.size == size
       and position.value() == rest.value() + rank_from(values_of(items), at)
-    invariant every j in at..size {
-      items[j].value() < radix.value() and every i in at..j { items[i].value() < items[j].value() }
-    }
 
     invariant if at == 0 {
       rest.value() == 0

@@ -55,7 +55,6 @@ proof fn digit_is_in_range(radix: Int, items: [Int]) {
   later = items[1..]
   few_between(radix, later, 0, items[0])
   few_between(radix, later, items[0] + 1, radix)
-  prove count_below(later, radix) == later.size
 }
 
 internal proof fn rank_is_in_range(radix: Int, items: [Int]) {

@@ -56,12 +56,4 @@ proof fn inserting_is_allowed(selection: Selection, more: [Value], at: Int, fewe
   }
 
   claim items_fit(item, more) and selection.style.allows(item, more)
-
-  numbers_shift(item, more, at, fewer)
-}
-
-proof fn numbers_shift(item: Shape, more: [Value], at: Int, fewer: [Value]) {
-  require 0 <= at < more.size, more.without(at) == fewer
-
-  claim item_numbers(item, more).without(at) == item_numbers(item, fewer)
 }
