@@ -1,18 +1,33 @@
 # radix
 
-Packs bounded fields, options and variants into a single number by counting their possibilities, so
-that no field wastes a fraction of a bit. Three fields with five values each take nine bits apart,
-but have only 125 combinations, which fit in seven.
+radix is a Stet package that packs a structured value into a single number, in the fewest bits that
+can hold it. It suits small data that you store or send a lot of, such as saved games, ids and
+messages.
 
-Add this folder to your project with `stet add DIR local/radix`, and then:
+You describe the values that you have, from ranges, choices, optional parts, records, lists and
+sets. The package counts them and gives each one a number, so no field wastes a fraction of a bit.
+Three fields with five values each take nine bits apart, but have only 125 combinations, which fit
+in seven. You can also read or replace one field of a number without unpacking the rest.
+
+It's proved that every valid value has exactly one number, that the packed size is the least
+possible, and that replacing one field leaves the others alone. The words of errors, the contents of
+a report's rows and all timings are only tested. [What's proved](#whats-proved) has the details.
+
+## Getting started
+In your own project, run `stet add DIR local/radix`, where DIR is this folder. Then put this in
+src/main.stet, and run `stet run`. It packs a restaurant review into one byte, changes one of its
+scores and prints a report of its size.
 
 ```stet
-import local/radix { field, range }
+import local/radix { Shape, field, range }
+
+fn review_shape() -> Shape {
+  five = range(1, 5)
+  radix.record([field("food", five), field("service", five), field("price", five)])
+}
 
 fn main() {
-  five = range(1, 5)
-  review = radix.record([field("food", five), field("service", five), field("price", five)])
-
+  review = review_shape()
   number = review.pack(:record([:int(4), :int(2), :int(5)]))
   save = review.to_bytes(number)  // This is one byte, which holds 108.
 
@@ -32,10 +47,26 @@ total    record of 3     125  6.97              9
 
 Packed, it takes 7 bits. As bit fields, it takes 9.
 ```
-demo/main.stet uses options, choices and lists too. Build it with `stet build demo/main.stet`.
+
+A `Shape` describes a set of values, and a `Value` is one of them. `pack` turns a value into its
+`Number`, or fails if the value doesn't fit, and `unpack` turns it back. A `Place`, such as
+`service` here, says where one part lies in any number of its shape.
+
+For a larger example, with options, choices and lists, run `stet run demo/main.stet` in this folder.
+
+There are three things to know before you rely on it.
+- **A shape can't be a `const`.** Shapes share their parts, so the compiler refuses one with "A
+  constant can't hold a Frozen". Write a function that returns the shape, as `review_shape` does.
+  Each call counts the values again, so call it once, and pass the shape around or keep it in a
+  record of your own. The same goes for a `Place`.
+- **The order of the numbers is a file format.** A number that you store today, as it is or as words
+  or bytes, will read as the same value of the same shape in every later version of this package.
+- **A number doesn't say which shape it's for.** If you change a shape, stored numbers may read as
+  other values, so unpack them with the old shape and pack them with the new one.
 
 ## Shapes and values
-A `Shape` describes a set of `Value`s. Shapes nest freely, and bounds include both ends.
+Shapes nest freely, and bounds include both ends. A value's number is its position in the order that
+this table gives, counting from 0.
 
 | Shape | Its values | Their order |
 |-|-|-|
@@ -54,18 +85,11 @@ Reversed bounds, a choice with no cases and a repeated name fail with `BadShape`
 list of ranges, ranges that overlap, and a set or an arrangement whose `max_size` is above its
 item's count. Sizes have the type `Size`, so passing a negative Int panics.
 
-A value's number is its position in that order, from 0. **That order is a file format.** A number
-that you store today, as it is or as words or bytes, will read as the same value of the same shape
-in every later version of this package.
-
-**A number doesn't say which shape it's for.** If you change a shape, stored numbers may read as
-other values, so unpack them with the old shape and pack them with the new one.
-
 ## Calls
 | Call | What it does |
 |-|-|
-| `shape.count`, `shape.bits()` | How many values there are, and the packed size |
-| `shape.bit_field_bits()` | The size as ordinary bit fields, which is a report's total |
+| `shape.count`, `shape.bits()` | Gives how many values there are, and the packed size |
+| `shape.bit_field_bits()` | Returns the size as ordinary bit fields, which is a report's total |
 | `shape.pack(value)` | Returns the value's `Number`, or fails with a `Mismatch` that says where it doesn't fit |
 | `shape.unpack(number)` | Returns the value |
 | `shape.put_in_order(value)` | Returns the value with every set in order, at any depth, or fails with a `Mismatch` if that wouldn't fit. It never drops a repeat |
@@ -75,7 +99,7 @@ other values, so unpack them with the old shape and pack them with the new one.
 | `place.field(name)`, `.item(index)`, `.case(name)`, `.inner()` | Goes into a record, a list, a case or an optional part, or fails with `NoSuchPart` |
 | `place.get(number)` | Reads one part without unpacking the rest. It's none if this value lacks the part, as when its list is too short |
 | `place.replace(number, value)` | Returns the number with one part replaced. It fails with `Missing` if this value lacks the part, so to add one, replace the list, choice or optional part around it |
-| `place.has(number, item)` | Whether the set or arrangement there has the item |
+| `place.has(number, item)` | Returns whether the set or arrangement there has the item |
 | `place.add(number, item)` | Returns the number with the item added, in its order in a set, and last in an arrangement |
 | `place.remove(number, item)` | Returns the number without the item. The others keep their order |
 | `shape.report()` | Returns rows for the shape and its parts, which print as the table above |
@@ -84,16 +108,7 @@ Each of these that takes or reads a number fails with `TooLarge` unless it's bel
 `Number` has any size. Convert it with `Number(word)`, `to_u64()`, `Number.from_nat(nat)` and
 `to_nat()`.
 
-In a report, "bits" is the base-2 logarithm of a part's count, so a record's is the sum of its
-fields'. "As bit fields" rounds each range, flag, tag and list length up to whole bits. There, a
-choice's cases share their room, and a list has room for its longest size. An arrangement takes what
-the list would. So does a set, or one bit for each of its item's values if that's fewer.
-
-`bit_field_bits` is an Int, and stops at the largest one. Only a shape whose longest value no memory
-could hold goes past that, such as a huge list of full sets. A report prints the true size, which
-each row has as the `Number` `exact_bit_field_bits`.
-
-### Several ranges
+## Several ranges
 A web status, `ranges([(200, 206), (300, 308), (400, 417), (500, 505)])`, has 40 values and takes 6
 bits. Packing 250 fails with a `Mismatch` whose problem is `:in_no_range(250)`. A report shows it as
 `4 ranges`, and as bit fields it takes the 9 bits that 200 to 505 would. Given just one range,
@@ -102,7 +117,7 @@ bits. Packing 250 fails with a `Mismatch` whose problem is `:in_no_range(250)`. 
 The ranges can be listed in any order, but that order sets the numbers. So it's also the order of a
 set of them: in a set of `ranges([(99, 99), (1, 5)])`, 99 comes before 1.
 
-### Sets and arrangements
+## Sets and arrangements
 A bridge hand takes 40 bits as a set, where a list takes 75, and it can't hold a card twice. A
 shuffled deck takes 226 as an arrangement, where a list takes 297. This deals a card from a deck
 into a hand:
@@ -158,7 +173,16 @@ of these that applies:
 4. `Mismatch`, for an item that doesn't fit, for adding one that's there (`:repeated_item`), for
    removing one that isn't (`:no_such_item`) or for going outside the sizes (`:wrong_size`).
 
-### What a report lists
+## Reports
+In a report, "bits" is the base-2 logarithm of a part's count, so a record's is the sum of its
+fields'. "As bit fields" rounds each range, flag, tag and list length up to whole bits. There, a
+choice's cases share their room, and a list has room for its longest size. An arrangement takes what
+the list would. So does a set, or one bit for each of its item's values if that's fewer.
+
+`bit_field_bits` is an Int, and stops at the largest one. Only a shape whose longest value no memory
+could hold goes past that, such as a huge list of full sets. A report prints the true size, which
+each row has as the `Number` `exact_bit_field_bits`.
+
 Each field, each case that holds a value and the item of each list, set or arrangement is a part
 with a row. The whole shape's own parts are at level 1, the parts inside those are at level 2, and
 so on. An optional part adds no level. A shape that's used in several places has its parts listed in
@@ -172,8 +196,70 @@ everything inside that part, listed or not.
 was left out. If one was, the printed report ends with a line such as
 `Parts more than 6 levels deep aren't listed.`
 
+## What's proved
+The rules below are proved for every shape, in each call that returns or fails. The proofs rely on
+what Stet claims about its `big` package and about sorting.
+- Each kind of shape has just the values that the table in "Shapes and values" gives it, and only
+  the bad shapes listed there are refused. Fields and cases keep their names and their order.
+- `pack` accepts exactly the values that the shape describes. Each gets a number below the count,
+  and unpacking that gives the value back, so no two share a number.
+- Every number below the count unpacks to a valid value, which packs to the same number. Any other
+  number is refused.
+- An integer that's in none of a shape's ranges is never packed, and no number unpacks to it.
+- The packed size is the fewest bits that can hold the count.
+- A number that's written as words or bytes takes the fewest that hold those bits, and reads back
+  unchanged. Reading fails with `WrongLength` if there are more or fewer, and otherwise only with
+  `TooLarge`, for a number that isn't below the count.
+- `shape.field(name)` succeeds just when the shape is a record with that field. Its place reads and
+  replaces the field that was given that name, and no other.
+- `get` returns the part that the unpacked value has there, or none if it has no such part.
+- `replace` accepts any valid part in place of one that's there. The result has the new part, and
+  all the others are unchanged. It refuses anything else, with `TooLarge`, `Missing` or `Mismatch`.
+- No number unpacks to a set or an arrangement with a repeat, and a set of given items has just one
+  number.
+- `put_in_order` returns a valid value that differs from the given one only in the order of its
+  sets. It fails only if there's no such value.
+- `has` says whether the unpacked value has the item. `add` and `remove` return a number whose value
+  has or lacks that item, with the other items in the same order, and every other part unchanged. An
+  arrangement's new item is its last. Each fails in just the cases listed in "Sets and
+  arrangements", and with the first of the four errors that applies.
+- A report's packed size is the shape's, and is never more than its total as bit fields.
+- A report lists as many levels as fit in 10,000 rows, and always level 1. It has as many rows as
+  those levels have parts, and `has_unlisted_parts` is true exactly when there are deeper ones.
+  What's in each row is only tested.
+- Describing a shape, finding a part's place, `pack`, `unpack`, `put_in_order`, `get`, `replace`,
+  `has`, `add`, `remove` and the four calls that write and read words and bytes always end, and
+  don't panic, given enough memory and stack. The same goes for making and printing a report, and no
+  depth of shape runs `report` out of stack. But passing a negative Int as a size does panic, and
+  nothing is proved about how long a call takes.
+
+Two things are proved only against a formula, and it's tested that the formula says what this page
+does. The tests use a plain model (model.tests) on generated shapes.
+- **The order of the numbers** has its formula in packing.stet, and in the files for ranges,
+  choices, selections, sets and arrangements. The model lists every value of a small shape, and
+  counts them for a large one. That `labels` numbers its names as they're listed is proved outright.
+- **The size as bit fields** has its formula in bit_fields.stet. The model works out how many bits
+  each value would fill, and takes the most.
+
+## What's only tested
+- Where a call fails, only the type of its error is proved. Tests check what it holds and says, such
+  as a `Mismatch`'s path and problem, or which `BadShape` it is.
+- Tests compare the order, paths and figures of a report's rows with the model's, and check the text
+  that it prints. They compare a long count's first digits with its full decimal.
+- Three stored numbers, which between them use every kind of shape, must still read as the same
+  values.
+- Tests check how a `Value` and a `Number` print, and run the examples on this page in a new
+  project.
+- Scripts check that a million ranges, finding the fields of a wide record, and some large sets and
+  arrangements are quick, such as 1,000 items from 2^64 or a set of 0 to 20,000 from 20,000. A long
+  stretch of unused values mustn't cost by its length. A set of many thousand scattered items can
+  still take minutes.
+- Tests check that a report is quick however many rows it leaves out, on shapes with 2^64 paths and
+  with 400 million parts in one level, and that their size adds nothing to its memory. Labels
+  mustn't slow a report, and one with very long counts must print quickly.
+
 ## Speed and size
-These are from bench/main.stet, on one core, with five values for each field.
+These times are from bench/main.stet, on one core, with five values for each field.
 
 | Shape | `pack` | `unpack` | `get` | `replace` |
 |-|-:|-:|-:|-:|
@@ -229,68 +315,26 @@ megabyte print in 0.02 s. A count that's all but equal to three digits and then 
 or 10^n - 1, needs a power of ten of its own size, which at worst takes about as long as describing
 it.
 
-## What's proved
-These hold for every shape, in each call that returns or fails. The laws about several calls are in
-proved.stet. The proofs rely on what Stet claims about its `big` package and about sorting.
+## Working on the package
+`stet test` runs the tests, and `stet prove` proves the claims. `stet test --scripts` adds the
+scripts in test/, which try the largest inputs. To time the calls, run `stet build bench/main.stet`
+and then the program that it writes. NOTES.md has the rules that a change must keep.
 
-Where a call fails, only the type of its error is proved. What the error holds and says is just
-tested, such as a `Mismatch`'s path and problem, or which `BadShape` it is.
-- Each kind of shape has just the values that the table in "Shapes and values" gives it, and only
-  the bad shapes listed there are refused. Fields and cases keep their names and their order.
-- `pack` accepts exactly the values that the shape describes. Each gets a number below the count,
-  and unpacking that gives the value back, so no two share a number.
-- Every number below the count unpacks to a valid value, which packs to the same number. Any other
-  number is refused.
-- An integer that's in none of a shape's ranges is never packed, and no number unpacks to it.
-- The packed size is the fewest bits that can hold the count.
-- A number that's written as words or bytes takes the fewest that hold those bits, and reads back
-  unchanged. Reading fails with `WrongLength` if there are more or fewer, and otherwise only with
-  `TooLarge`, for a number that isn't below the count.
-- `shape.field(name)` succeeds just when the shape is a record with that field. Its place reads and
-  replaces the field that was given that name, and no other.
-- `get` returns the part that the unpacked value has there, or none if it has no such part.
-- `replace` accepts any valid part in place of one that's there. The result has the new part, and
-  all the others are unchanged. It refuses anything else, with `TooLarge`, `Missing` or `Mismatch`.
-- No number unpacks to a set or an arrangement with a repeat, and a set of given items has just one
-  number.
-- `put_in_order` returns a valid value that differs from the given one only in the order of its
-  sets. It fails only if there's no such value.
-- `has` says whether the unpacked value has the item. `add` and `remove` return a number whose value
-  has or lacks that item, with the other items in the same order, and every other part unchanged. An
-  arrangement's new item is its last. Each fails in just the cases listed in "Sets and
-  arrangements", and with the first of the four errors that applies.
-- A report's packed size is the shape's, and is never more than its total as bit fields.
-- A report lists as many levels as fit in 10,000 rows, and always level 1. It has as many rows as
-  those levels have parts, and `has_unlisted_parts` is true exactly when there are deeper ones.
-  What's in each row is only tested.
-- Describing a shape, finding a part's place, `pack`, `unpack`, `put_in_order`, `get`, `replace`,
-  `has`, `add`, `remove` and the four calls that write and read words and bytes always end, and
-  don't panic, given enough memory and stack. The same goes for making and printing a report, and no
-  depth of shape runs `report` out of stack. But passing a negative Int as a size does panic, and
-  nothing is proved about how long a call takes.
+| Files | What they hold |
+|-|-|
+| radix.stet | The module that users import, and the list of its parts |
+| shapes.stet, values.stet | The calls that describe a shape, and what it means for a value to fit one |
+| counting.stet, bit_fields.stet | The counts of records and lists, and every shape's size as bit fields |
+| ranges.stet, choices.stet, selections.stet | Several ranges, choices, and what sets and arrangements share |
+| packing.stet, unpacking.stet, ordering.stet, storage.stet | `pack`, `unpack`, `put_in_order`, and words and bytes |
+| places.stet, members.stet | `get` and `replace`, and `has`, `add` and `remove` |
+| report.stet, parts.stet, levels.stet, printing.stet | A report's rows, the parts that have them, how many levels it lists, and its table |
+| number.stet, digits.stet, decimals.stet | Numbers of any size, their digits in mixed radixes, and their short form |
+| sets.stet, arrangements.stet, binomials.stet | The arithmetic that numbers sets and arrangements |
+| proved.stet, proofs/ | The laws about several calls, and the lemmas that the proofs use |
+| model.tests, drawing.tests | The plain model, and the random shapes and values that it's tried on |
+| helpers.tests, test/fixtures.stet, test/checks.stet | What the tests and the scripts share |
 
-Two things are proved only against a formula, and it's tested that the formula says what this page
-does. The tests use a plain model (model.tests) on generated shapes.
-- **The order of the numbers** (packing.stet, ranges.stet, choices.stet and selections.stet). The model lists
-  every value of a small shape, and counts them for a large one. That `labels` numbers its names as
-  they're listed is proved outright.
-- **The size as bit fields** (bit_fields.stet). The model works out how many bits each value would fill,
-  and takes the most.
-
-These are only tested:
-- The order, paths and figures of a report's rows, which are compared with the model's, and the text
-  that it prints. A long count's first digits are compared with its full decimal.
-- That three stored numbers, which between them use every kind of shape, still read as the same
-  values.
-- That some large sets and arrangements are quick, such as 1,000 items from 2^64, or a set of 0 to
-  20,000 from 20,000, and that a long stretch of unused values doesn't cost by its length. A set of
-  many thousand scattered items can take minutes.
-- That finding the fields of a wide record is quick.
-- That a shape of a million ranges is quick.
-- That a report is quick however many rows it leaves out, on shapes with 2^64 paths and with 400
-  million parts in one level, and that their size adds nothing to its memory.
-- That labels don't slow a report, and that one with very long counts prints quickly.
-- How a `Value` or a `Number` prints.
-
-`stet test --scripts` also runs the examples above in a new project, a list of a million items, a
-million ranges, large sets and arrangements, wide records, and the reports of very large shapes.
+A function whose name begins with `compute_` is code that works out what a spec function defines, as
+`compute_lists_count` does for `lists_count`. The two may look alike, and so may the model, but
+they're kept apart so that one slip can't change both.
