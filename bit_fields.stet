@@ -22,7 +22,7 @@ pub fn Shape.bit_field_bits(self) -> Int {
   }
 }
 
-fn compute_range_bit_field_bits(low: Int, high: Int) -> Number {
+inline fn compute_range_bit_field_bits(low: Int, high: Int) -> Number {
   proved require low <= high
   claim result.value() == bit_field_bits_of(:range(low, high))
 
@@ -50,7 +50,7 @@ fn compute_record_bit_field_bits(fields: [Field]) -> Number {
   sum
 }
 
-fn compute_choice_bit_field_bits(choice: Choice) -> Number {
+inline fn compute_choice_bit_field_bits(choice: Choice) -> Number {
   proved require choice.cases.size > 0
   claim result.value() == bit_field_bits_of(:choice(choice))
 

@@ -15,7 +15,7 @@ type Choice {
   claim every name, at in @positions { at < @cases.size and @cases[at].name == name }
   claim are_payloads(@cases, @with_payloads)
 
-fn choice_shape(take cases: List<Case>) -> Shape fails BadShape {
+inline fn choice_shape(take cases: List<Case>) -> Shape fails BadShape {
   claim succeeds == ((old cases).size > 0 and are_distinct((old cases).map(case => case.name)))
   claim if succeeds {
     result.kind is :choice(own) and identical(own.cases, old cases)

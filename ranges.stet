@@ -37,7 +37,8 @@ fn Ranges.span(self) -> (Int, Int) {
   (@bounds[@lowest_first[0]].0, @bounds[@lowest_first[@bounds.size - 1]].1)
 }
 
-fn Ranges.pack(self, n: Int) -> Number fails Mismatch {
+// This is inline, since a call would add a sixth to the time that it takes for a few ranges.
+inline fn Ranges.pack(self, n: Int) -> Number fails Mismatch {
   claim succeeds == in_any_range(@bounds, n)
   claim if succeeds { result.value() == ranges_number(@bounds, n) }
 
